@@ -1,0 +1,1 @@
+// A reed instrument's voice for C firmware.

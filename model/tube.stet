@@ -1,0 +1,76 @@
+// A stretch of the bore, as a fractional delay line with losses at its walls.
+//
+// Lengths are the steps of the model that a wave takes to go there and back. A tube applies all of
+// that delay on the way back. The reed can't tell the difference, and it needs half as many lines.
+
+pub const ring_size = 4096
+
+pub type Delay = F64 where 1.0 <= it <= 4000.0
+type Slot = Int where 0 <= it < ring_size
+
+// The walls smear a pulse over this share of the distance that it has gone, so that they dull every
+// note alike. With less, a slur down a wide leap can stick on the low note's third harmonic.
+const smear = 0.08
+
+// One buffer holds all the tubes' waves, each in its own run of slots. The runs go round together,
+// so that one move of `head` advances every tube.
+pub type Ring { waves: [F64; ring_size], head: Slot }
+
+pub fn Ring.new() -> Ring { Ring { waves: [0.0; ring_size], head: 0 } }
+
+pub fn Ring.clear(edit self) { @waves.fill(0.0) }
+
+pub inline fn Ring.advance(edit self) { @head = (@head - 1) & (ring_size - 1) }
+
+inline fn Ring.index(self, slot: Int) -> Slot {
+  require 0 <= slot <= 3 * ring_size
+
+  (@head + slot) & (ring_size - 1)
+}
+
+pub type Tube {
+  first_slot: Slot = 0,
+  whole_steps: Slot = 1,
+  fraction: F64 = 0.0,
+  wall_pace: F64 = 1.0,
+  wall_wave: F64 = 0.0,
+}
+
+pub fn Tube.unused() -> Tube { Tube {} }
+
+// Makes the tube that runs from `near` to `far`, as measured from the reed. Its run in the ring
+// comes straight after that of `previous`.
+pub fn Tube.new(near: F64, far: F64, previous: Tube) -> Tube {
+  require 0.0 <= near <= 4000.0, 0.0 <= far <= 4000.0, far - near >= 1.01
+
+  // The walls' filter is late by `lag`, which counts toward the tube's length.
+  length = far - near
+  variance = smear * smear * length * (far + near)
+  lag = min((variance + 0.25).sqrt() - 0.5, (length - 1.0) / 2.0)
+
+  first_slot = (previous.first_slot + previous.whole_steps + 2) & (ring_size - 1)
+  var tube = Tube { first_slot, wall_pace: 1.0 / (1.0 + lag) }
+  tube.set_delay(length - lag)
+  tube
+}
+
+fn Tube.set_delay(edit self, delay: Delay) {
+  @whole_steps = delay.to_int(1, 4000) else never
+  @fraction = delay - F64(@whole_steps)
+}
+
+// Sends a wave back toward the reed, from the tube's far end.
+pub inline fn Tube.send(self, edit ring: Ring, wave: F64) {
+  ring.waves[ring.index(@first_slot)] = wave
+}
+
+// Returns the wave that arrives at the tube's near end in this step.
+pub inline fn Tube.receive(edit self, ring: Ring) -> F64 {
+  newer = ring.waves[ring.index(@first_slot + @whole_steps)]
+  older = ring.waves[ring.index(@first_slot + @whole_steps + 1)]
+
+  // Unlike a higher order, a straight line between two waves never overshoots them.
+  wave = newer + @fraction * (older - newer)
+  @wall_wave += @wall_pace * (wave - @wall_wave)
+  @wall_wave
+}

@@ -1,0 +1,122 @@
+// The bore: a cylinder of tubes with a tone hole at each joint, and an open end.
+//
+// Lengths are in steps there and back, as a tube's are.
+
+import ./glide { Pace, level_of }
+import ./hole { Hole }
+import ./tube { Ring, Tube }
+
+// A voice has no heap, so these set its size.
+export const max_notes = 64
+export const max_holes = max_notes - 1
+
+// The longest bore that fits in the ring, beside each tube's two spare slots.
+pub const max_length = 3800.0
+pub const min_length = 4.0
+
+// A wave needs at least a step to get from one hole to the next and back.
+const min_spacing = 1.05
+
+// Where a hole sits, as a share of its sounding length. The air in the hole makes up the rest.
+const hole_place = 0.98
+
+// The share of a wave that's left after a round trip, even at the lowest frequencies.
+const round_trip_gain = 0.96
+
+pub type NoteIndex = Int where 0 <= it < max_notes
+pub type Length = F64 where min_length <= it <= max_length
+type VentCount = Int where 0 <= it <= max_notes
+
+// The opening that sounds a note. That's the open end for the lowest note, and otherwise a hole.
+pub data Vent { note: NoteIndex, length: Length }
+
+// The plan of a bore, from its open end up to the reed.
+pub type Layout { pub readonly vents: [Vent; max_notes], pub readonly count: VentCount }
+  claim every i in 1..@count { has_room(@vents[i - 1], @vents[i]) }
+
+fn has_room(lower: Vent, upper: Vent) -> Bool {
+  lower.note < upper.note and lower.length - upper.length >= min_spacing
+}
+
+pub fn Layout.new() -> Layout {
+  Layout { vents: [Vent { note: 0, length: min_length }; max_notes], count: 0 }
+}
+
+// Adds a vent above the others. Returns false if there's no room for it there.
+pub fn Layout.add(edit self, vent: Vent) -> Bool {
+  if @count == max_notes or (@count > 0 and not has_room(@vents[@count - 1], vent)) { return false }
+  @vents[@count] = vent
+  @count += 1
+  true
+}
+
+// Returns a vent's distance from the reed.
+pub fn Layout.position(self, at: NoteIndex) -> F64 {
+  if at == 0 { @vents[at].length } else { @vents[at].length * hole_place }
+}
+
+// A hole, and the tube that runs from it toward the open end.
+type Section { hole: Hole, tube: Tube, sensor: Int } where 0 <= sensor < max_holes
+
+pub type Bore {
+  ring: Ring,
+  barrel: Tube,                    // This runs from the reed to the top hole.
+  sections: [Section; max_holes],  // These go from the open end up.
+  section_count: Int,
+} where 0 <= section_count <= max_holes
+
+pub fn Bore.new() -> Bore {
+  section = Section { hole: Hole.unused(), tube: Tube.unused(), sensor: 0 }
+  Bore { ring: Ring(), barrel: Tube.unused(), sections: [section; max_holes], section_count: 0 }
+}
+
+// Makes this a silent bore of the given layout, with its holes covered.
+pub fn Bore.rebuild(edit self, layout: Layout) {
+  require layout.count > 0
+
+  @ring.clear()
+  @section_count = layout.count - 1
+
+  var tube = Tube.unused()
+  for at in 1..layout.count {
+    vent = layout.vents[at]
+    position = layout.position(at)
+    hole = Hole(position, vent.length, length_below: layout.vents[at - 1].length)
+    tube = Tube(position, layout.position(at - 1), tube)
+    @sections[at - 1] = Section { hole, tube, sensor: vent.note - 1 }
+  }
+
+  @barrel = Tube(0.0, layout.position(layout.count - 1), tube)
+}
+
+// A finger whose reading isn't finite goes on as it was.
+pub fn Bore.aim_fingers(edit self, covers: [F32; max_holes]) {
+  for edit section in @sections[..@section_count] {
+    if level_of(covers[section.sensor]) is some(cover) { section.hole.aim(cover) }
+  }
+}
+
+pub inline fn Bore.move_fingers(edit self, pace: Pace) {
+  for edit section in @sections[..@section_count] { section.hole.move_finger(pace) }
+}
+
+// Begins a step, and returns the wave that arrives at the reed.
+pub inline fn Bore.receive(edit self) -> F64 { round_trip_gain * @barrel.receive(@ring) }
+
+// Ends a step by sending the reed's wave down the bore. Returns the flow out of all the openings.
+pub inline fn Bore.send(edit self, from_reed: F64) -> F64 {
+  var wave = from_reed, outflow = 0.0, upstream = @barrel
+  for at in reverse 0..@section_count {
+    edit section = @sections[at]
+    scattered = section.hole.scatter(wave, section.tube.receive(@ring))
+    upstream.send(edit @ring, scattered.to_reed)
+    upstream = section.tube
+    wave = scattered.to_bell
+    outflow += scattered.outflow
+  }
+
+  // The open end turns the wave upside down.
+  upstream.send(edit @ring, -wave)
+  @ring.advance()
+  outflow + 2.0 * wave
+}

@@ -1,0 +1,130 @@
+// A player's breath, a reed and a bore, which together make the sound.
+
+import ./bore { Bore, Layout, NoteIndex, max_holes }
+import ./glide { Glide, Pace, level_of }
+import ./output { Output, ceiling }
+import ./valve { Embouchure, Valve }
+
+export const min_sample_rate = 8000
+export const max_sample_rate = 192_000
+
+pub type SampleRate = Int where min_sample_rate <= it <= max_sample_rate
+
+// The model takes several steps for each sample, so that high notes' holes are a step apart.
+const min_step_rate = 88_200
+
+const speed_of_sound = 343.0
+
+// Each of a glide's two lags, in seconds. A finger takes about 15 ms to cross its hole.
+const glide_time = 0.004
+
+// The turbulence in the breath, as a share of its pressure.
+const hiss = 0.02
+
+// A sound that's far too faint to come out, and keeps a resting bore out of the subnormal numbers.
+const hiss_floor = 1e-40
+
+// What the sensors read, each from 0 to 1. Any value at all is safe to pass.
+pub data Controls {
+  // 0 is no breath, and 1 is the hardest. The reed starts to speak at about 0.1.
+  breath: F32,
+  // 0 is slack, 0.5 is neutral and 1 is tight.
+  lip: F32,
+  // 0 is open, and 1 is covered. Note n of the scale has the first n holes open.
+  covers: [F32; max_holes],
+}
+
+// Returns the readings that play a note of the scale at half breath, with a neutral lip. Those are
+// what the note is tuned for.
+pub fn Controls.for_note(note: NoteIndex) -> Controls {
+  var covers = [F32(1.0); max_holes]
+  covers[..note].fill(0.0)
+  Controls { breath: 0.5, lip: 0.5, covers }
+}
+
+fn steps_per_sample(rate: SampleRate) -> Int { min_step_rate.ceil_div(rate) }
+
+fn step_rate(rate: SampleRate) -> F64 { F64(rate) * F64(steps_per_sample(rate)) }
+
+// Returns the length of an ideal bore that sounds `hz`. A wave goes round it twice in each cycle.
+pub fn ideal_length(hz: F64, rate: SampleRate) -> F64 { step_rate(rate) / (2.0 * hz) }
+
+pub fn meters(length: F64, rate: SampleRate) -> F64 {
+  speed_of_sound * length / (2.0 * step_rate(rate))
+}
+
+type Turbulence { seed: u32 = 1, level: F64 = 0.0 }
+
+inline fn Turbulence.next(edit self) -> F64 {
+  @seed = @seed *% 1_664_525 +% 1_013_904_223
+  @level += 0.2 * (F64(i32.wrap(@seed)) * (1.0 / 2_147_483_648.0) - @level)
+  @level
+}
+
+pub type Instrument {
+  steps_per_sample: Int,
+  pace: Pace,
+  breath: Glide,
+  lip: Glide,
+  turbulence: Turbulence,
+  valve: Valve,
+  bore: Bore,
+  output: Output,
+}
+
+// Makes an instrument with no bore to speak of, for `rebuild` to fill in.
+pub fn Instrument.new() -> Instrument {
+  Instrument {
+    steps_per_sample: 0,
+    pace: 0.1,
+    breath: Glide(0.0),
+    lip: Glide(0.5),
+    turbulence: Turbulence {},
+    valve: Valve(),
+    bore: Bore(),
+    output: Output(radiation_hz: 1.0, sample_rate: 1.0, step_rate: 1.0),
+  }
+}
+
+// Makes this an instrument of the given layout, at rest. It works in place to spare the stack.
+pub fn Instrument.rebuild(edit self, layout: Layout, rate: SampleRate) {
+  require layout.count > 0
+
+  @steps_per_sample = steps_per_sample(rate)
+  @pace = 1.0 / (glide_time * F64(rate))
+  @breath = Glide(0.0)
+  @lip = Glide(0.5)
+  @turbulence = Turbulence {}
+  @valve = Valve()
+  @bore.rebuild(layout)
+
+  // A larger instrument has larger openings, which radiate lower sounds.
+  middle_length = (layout.vents[0].length * layout.vents[layout.count - 1].length).sqrt()
+  middle_hz = step_rate(rate) / (2.0 * middle_length)
+  @output = Output(radiation_hz: 1.5 * middle_hz, F64(rate), step_rate(rate))
+}
+
+// A broken breath sensor counts as no breath, so that it can't leave a note sounding.
+pub fn Instrument.aim(edit self, controls: Controls) {
+  @breath.aim(level_of(controls.breath) else 0.0)
+  if level_of(controls.lip) is some(lip) { @lip.aim(lip) }
+  @bore.aim_fingers(controls.covers)
+}
+
+pub fn Instrument.next_sample(edit self) -> F32 {
+  claim -ceiling <= result <= ceiling
+
+  @breath.advance(@pace)
+  @lip.advance(@pace)
+  @bore.move_fingers(@pace)
+
+  breath = @breath.level
+  embouchure = Embouchure(breath, @lip.level)
+  for _ in 0..@steps_per_sample {
+    mouth = breath + (hiss * breath + hiss_floor) * @turbulence.next()
+    from_reed = @valve.reflect(embouchure, mouth, @bore.receive())
+    @output.radiate(@bore.send(from_reed))
+  }
+
+  @output.sample()
+}

@@ -1,0 +1,69 @@
+import ./bore { Vent }
+import ./pitch { PitchMeter, cents_between }
+
+const rate = 48_000
+
+// Returns an untuned instrument with one hole, for A3 and B3.
+fn two_notes() -> Instrument {
+  var layout = Layout(), instrument = Instrument()
+  for note, hz in [220.0, 246.94] {
+    expect layout.add(Vent { note, length: ideal_length(hz, rate) })
+  }
+
+  instrument.rebuild(layout, rate)
+  instrument
+}
+
+data Heard { hz: F64?, peak: F32 }
+
+// Plays for 0.4 s, and returns what the last 0.1 s sounded like.
+fn Instrument.play(edit self, controls: Controls) -> Heard {
+  var meter = PitchMeter(expected_period: 200.0, start: 0.3 * F64(rate)), peak = F32(0.0)
+  @aim(controls)
+  for at in 0..rate * 4 / 10 {
+    sample = @next_sample()
+    meter.hear(sample)
+    if at >= rate * 3 / 10 { peak = max(peak, sample.abs()) }
+  }
+
+  Heard { hz: meter.period().map(period => F64(rate) / period), peak }
+}
+
+fn blowing(breath: F32) -> Controls { Controls { ..Controls.for_note(0), breath } }
+
+test "each fingering sounds near the pitch of its length" {
+  var instrument = two_notes()
+  (note, hz) = each((0, 220.0), (1, 246.94))
+  expect instrument.play(Controls.for_note(note)).hz is some(heard)
+    and cents_between(hz, heard).abs() < 10.0
+}
+
+test "the reed needs some breath to speak, and then swells with it" {
+  var instrument = two_notes()
+  expect instrument.play(blowing(0.0)).peak == 0.0
+  expect instrument.play(blowing(0.03)).hz is none
+
+  var last = F32(0.01)
+  for breath in [F32(0.15), 0.3, 0.6, 1.0] {
+    peak = instrument.play(blowing(breath)).peak
+    expect peak > 1.4 * last
+    last = peak
+  }
+
+  expect last < ceiling
+}
+
+test "the note dies away when the breath stops, or its sensor breaks" {
+  var instrument = two_notes()
+  expect instrument.play(blowing(1.0)).peak > 0.1
+  expect instrument.play(blowing(each(0.0, -5.0, F32.nan(), F32.infinity()))).peak < 1e-5
+}
+
+test "a broken lip or finger sensor leaves the note as it was" {
+  var instrument = two_notes()
+  before = instrument.play(Controls { ..Controls.for_note(1), lip: 0.9 })
+  after = instrument.play(Controls { breath: 0.5, lip: F32.nan(), covers: [F32.nan(); max_holes] })
+  expect before.hz is some(first)
+    and after.hz is some(second)
+    and cents_between(first, second).abs() < 0.2
+}

@@ -1,0 +1,48 @@
+fn tuned(scale: [F64], rate: SampleRate = 48_000) -> List<Note> {
+  var instrument = Instrument()
+  notes = tune(edit instrument, scale, rate)
+  expect notes[scale.size..].all(note => note is :not_in_scale)
+  copy notes[..scale.size]
+}
+
+fn placed(note: Note) -> Placed {
+  :in_tune(place) = note else panic("{note}")
+  place
+}
+
+test "an uneven scale is brought well within the tolerance, with its holes in order" {
+  scale = [440.0, 446.0, 587.0, 600.0, 1320.0]
+  places = tuned(scale, each(8000, 44_100, 192_000)).map(placed)
+  for note, place in places {
+    expect (place.hz / scale[note]).is_near(1.0, 0.0003)
+    expect note == 0 or place.meters < places[note - 1].meters
+  }
+}
+
+test "the bore is about a quarter of the lowest note's wavelength" {
+  expect placed(tuned([343.0])[0]).meters.is_near(0.25, 0.003)
+}
+
+test "unreachable notes are named, and the others are still tuned" {
+  notes = tuned([5.0, 440.0, 440.5, 660.0, 13_000.0])
+  expect notes[0] == :unreachable(:too_low)
+  expect notes[1] is :in_tune(_)
+  expect notes[2] == :unreachable(:too_close)
+  expect notes[3] is :in_tune(_)
+  expect notes[4] == :unreachable(:too_high)
+}
+
+test "a scale may have no note in reach" {
+  expect tuned([1e-300, 1e300]) == [:unreachable(:too_low), :unreachable(:too_high)]
+}
+
+test "the audition goes by the sound, and gives up a note whose bore is wrong" {
+  (bore_hz, reason) = each((111.0, Reason.out_of_tune), (330.0, :out_of_tune), (9000.0, :no_tone))
+  scale = [110.0]
+  lengths = [ideal_length(bore_hz, 48_000); max_notes]
+  var tuner = Tuner { scale, rate: 48_000, lengths, notes: [:not_in_scale; max_notes] }
+  var instrument = Instrument()
+  layout = tuner.lay_out()
+  expect not tuner.audition(edit instrument, layout)
+  expect tuner.notes[0] == :unreachable(reason)
+}

@@ -1,1 +1,52 @@
-// A reed instrument's voice for C firmware.
+// A reed instrument's voice for C firmware. Set a Voice up for a scale, and then ask it for one
+// block of samples at a time, with the latest readings of the sensors.
+
+import ./model/bore { max_notes }
+import ./model/instrument { Controls, Instrument, SampleRate }
+import ./model/output { ceiling }
+import ./model/tuner { Note, tune }
+
+// Why a voice couldn't be set up. An Int is the position of the note in the scale.
+pub type Problem = bad_sample_rate | empty_scale | too_many_notes | bad_pitch(Int) | not_rising(Int)
+
+// What became of a scale.
+pub data Tuning {
+  unreachable_count: Int,
+  // One for each note of the scale, in order. The rest are `not_in_scale`.
+  notes: [Note; max_notes],
+}
+
+// It owns no memory, so C can keep it anywhere and needn't free it.
+pub type Voice { instrument: Instrument, is_playable: Bool }
+
+// Makes a voice, which is silent until it's set up.
+export fn Voice.new() -> Voice { Voice { instrument: Instrument(), is_playable: false } }
+
+// Places the holes for a scale, which is a rising list of pitches in hertz, and leaves the voice at
+// rest. It plays and listens to each note, which is too slow for an audio callback.
+export fn Voice.set_up(edit self, sample_rate: Int, scale: [F64]) -> Tuning fails Problem {
+  rate = SampleRate.of(sample_rate) else fail :bad_sample_rate
+  if scale.is_empty() { fail :empty_scale }
+  if scale.size > max_notes { fail :too_many_notes }
+  for at, hz in scale {
+    if not (hz.is_finite() and hz > 0.0) { fail :bad_pitch(at) }
+    if at > 0 and hz <= scale[at - 1] { fail :not_rising(at) }
+  }
+
+  notes = tune(edit @instrument, scale, rate)
+  @is_playable = notes.any(note => note is :in_tune(_))
+  Tuning { unreachable_count: notes.count(note => note is :unreachable(_)), notes }
+}
+
+// Fills a block of any size with the next mono samples, as the controls glide to these readings.
+export fn Voice.render(edit self, controls: Controls, edit block: [F32]) {
+  claim every sample in block { -ceiling <= sample <= ceiling }
+
+  if not @is_playable {
+    block.fill(0.0)
+    return
+  }
+
+  @instrument.aim(controls)
+  for edit sample in block { sample = @instrument.next_sample() }
+}

@@ -1,0 +1,73 @@
+import ./model/bore { max_holes }
+
+const triad: List<F64> = [440.0, 550.0, 660.0]
+
+fn voice_for(scale: [F64]) -> Voice {
+  var voice = Voice()
+  _ = voice.set_up(48_000, scale)
+  voice
+}
+
+fn Voice.play(edit self, controls: Controls, size: Size) -> List<F32> {
+  var block = List.filled(size, F32(9.0))
+  @render(controls, edit block)
+  block
+}
+
+test "a voice with no playable note is silent" {
+  var voice = Voice()
+  expect voice.play(Controls.for_note(0), 500).all(sample => sample == 0.0)
+
+  _ = voice.set_up(48_000, triad)
+  expect voice.play(Controls.for_note(0), 4000).any(sample => sample > 0.05)
+
+  expect voice.set_up(48_000, [1.0, 40_000.0]).unreachable_count == 2
+  expect voice.play(Controls.for_note(0), 500).all(sample => sample == 0.0)
+}
+
+test "a bad setup is refused, and leaves the voice as it was" {
+  var voice = voice_for(triad)
+  before = voice
+  expect voice.set_up(each(0, 7999, 192_001), triad) fails :bad_sample_rate
+  expect voice.set_up(48_000, []) fails :empty_scale
+  expect voice.set_up(48_000, List.filled_by(65, i => 100.0 + F64(i))) fails :too_many_notes
+  for hz in [0.0, -1.0, F64.nan(), F64.infinity()] {
+    expect voice.set_up(48_000, [220.0, hz]) fails :bad_pitch(1)
+  }
+
+  expect voice.set_up(48_000, [220.0, 330.0, 330.0]) fails :not_rising(2)
+  expect voice.set_up(48_000, [220.0, 110.0]) fails :not_rising(1)
+  expect voice == before
+}
+
+test "the sound doesn't depend on how it's cut into blocks" {
+  var whole = voice_for(triad), cut = copy whole, joined = List<F32>()
+  for size in [0, 1, 63, 1000, 0, 1936] { joined.append(cut.play(Controls.for_note(1), size)) }
+  expect joined == whole.play(Controls.for_note(1), 3000)
+}
+
+test "setting up again leaves nothing of the earlier scale or sound" {
+  var used = voice_for([110.0, 120.0, 130.0, 140.0]), fresh = voice_for(triad)
+  _ = used.play(Controls { ..Controls.for_note(3), breath: 1.0, lip: 0.1 }, 3000)
+  _ = used.set_up(48_000, triad)
+  expect used.play(Controls.for_note(1), 3000) == fresh.play(Controls.for_note(1), 3000)
+}
+
+test "an unreachable note has no hole, and the others keep their fingers" {
+  var gapped = voice_for([5.0, 440.0, 440.1, 660.0]), plain = voice_for([440.0, 660.0])
+  (fingered, sounded) = each((0, 0), (1, 0), (2, 0), (3, 1))
+  expect gapped.play(Controls.for_note(fingered), 3000)
+    == plain.play(Controls.for_note(sounded), 3000)
+}
+
+type Reading { breath: F32, lip: F32, covers: [F32; 2], size: u8 }
+
+test "no readings drive the sound up to the ceiling" (readings: List<Reading>) {
+  var voice = voice_for(triad), covers = [F32(1.0); max_holes]
+  _ = voice.play(Controls { ..Controls.for_note(0), breath: 1.0 }, 2000)
+  for reading in readings {
+    covers[..2].copy_from(reading.covers)
+    controls = Controls { breath: reading.breath, lip: reading.lip, covers }
+    expect voice.play(controls, reading.size).all(sample => sample.abs() < ceiling)
+  }
+}

@@ -1,0 +1,170 @@
+// Stands in for the firmware: performs a scripted phrase into a WAV file.
+//
+// A script has one command on each line, and # starts a comment.
+//   scale RATE HZ HZ ...           sets the voice up, and has to come first
+//   hold MS BREATH LIP FINGERS     jumps to these readings, and holds them
+//   ramp MS BREATH LIP FINGERS     moves evenly to these readings
+// FINGERS is how many holes are open. 2 plays note 2, and 2.5 half covers the next hole.
+
+#include "reed.h"
+#include <math.h>
+#include <stdio.h>
+#include <stdlib.h>
+#include <string.h>
+
+enum { block_size = 32, header_size = 44 };
+
+// A WAV file's sizes have 32 bits, and each sample takes two bytes.
+static const double most_samples = (UINT32_MAX - header_size) / 2;
+
+typedef struct { double breath, lip, fingers; } Pose;
+
+static reed_Voice voice;
+static long rate;
+static uint32_t samples_written;
+static int line_number;
+
+static _Noreturn void refuse(const char *why) {
+  fprintf(stderr, "line %d: %s\n", line_number, why);
+  exit(2);
+}
+
+static _Noreturn void file_failed(const char *path) {
+  perror(path);
+  exit(2);
+}
+
+static void put_number(FILE *file, uint32_t number, int bytes) {
+  for (int i = 0; i < bytes; i++) fputc(number >> (8 * i) & 0xff, file);
+}
+
+static void put_header(FILE *wav) {
+  fputs("RIFF", wav);
+  put_number(wav, header_size - 8 + 2 * samples_written, 4);
+  fputs("WAVEfmt ", wav);
+  put_number(wav, 16, 4);        // the format's size
+  put_number(wav, 1, 2);         // PCM
+  put_number(wav, 1, 2);         // mono
+  put_number(wav, rate, 4);
+  put_number(wav, 2 * rate, 4);  // bytes in a second
+  put_number(wav, 2, 2);         // bytes in a sample
+  put_number(wav, 16, 2);        // bits in a sample
+  fputs("data", wav);
+  put_number(wav, 2 * samples_written, 4);
+}
+
+// Reads the numbers that are left on the line, and returns how many there were.
+static size_t read_numbers(double *numbers, size_t room) {
+  size_t count = 0;
+  for (char *word, *end; (word = strtok(NULL, " \t\r\n")); count++) {
+    if (count == room) refuse("too many numbers");
+    numbers[count] = strtod(word, &end);
+    if (*end) refuse("expected a number");
+  }
+  return count;
+}
+
+// Sets the voice up and prints its report. Returns whether every note is in tune.
+static bool set_up(void) {
+  static const char *const problems[] = {
+    [reed_Problem_bad_sample_rate] = "the sample rate is out of range",
+    [reed_Problem_empty_scale] = "the scale has no notes",
+    [reed_Problem_too_many_notes] = "the scale has too many notes",
+    [reed_Problem_bad_pitch] = "a pitch isn't a positive number",
+    [reed_Problem_not_rising] = "the scale has to rise",
+  };
+  static const char *const reasons[] = {
+    [reed_Reason_too_low] = "too low",
+    [reed_Reason_too_high] = "too high",
+    [reed_Reason_too_close] = "too close to the note below",
+    [reed_Reason_no_tone] = "no steady tone",
+    [reed_Reason_out_of_tune] = "stays out of tune",
+  };
+
+  double numbers[1 + reed_max_notes];
+  size_t count = read_numbers(numbers, 1 + reed_max_notes);
+  if (count == 0 || !(fabs(numbers[0]) < 1e9) || numbers[0] != floor(numbers[0]))
+    refuse("expected a sample rate");
+  rate = (long)numbers[0];
+
+  reed_F64Slice scale = {numbers + 1, count - 1};
+  reed_TuningOrProblem tuning = reed_Voice_set_up(&voice, rate, scale);
+  if (tuning.kind == reed_TuningOrProblem_failed) refuse(problems[tuning.failed.kind]);
+
+  for (size_t i = 0; i < scale.size; i++) {
+    reed_Note note = tuning.ok.notes.data[i];
+    printf("note %zu, %.2f Hz: ", i, scale.data[i]);
+    if (note.kind == reed_Note_in_tune)
+      printf("%+.2f cents, %.1f mm from the reed\n", note.in_tune.cents, 1000 * note.in_tune.meters);
+    else
+      printf("unreachable, %s\n", reasons[note.unreachable]);
+  }
+  return tuning.ok.unreachable_count == 0;
+}
+
+static double between(double from, double to, double share) {
+  return share < 1 ? from + share * (to - from) : to;
+}
+
+static void perform(FILE *wav, Pose *pose, bool is_ramp) {
+  double numbers[4];
+  if (read_numbers(numbers, 4) != 4) refuse("expected MS BREATH LIP FINGERS");
+  double length = round(numbers[0] * rate / 1000);
+  if (!(length >= 0 && length <= most_samples - samples_written)) refuse("that length won't fit");
+  Pose goal = {numbers[1], numbers[2], numbers[3]};
+
+  for (double done = 0; done < length; done += block_size) {
+    size_t size = (size_t)fmin(block_size, length - done);
+    double share = is_ramp ? (done + size) / length : 1;
+    reed_Controls controls = {.breath = between(pose->breath, goal.breath, share),
+                              .lip = between(pose->lip, goal.lip, share)};
+
+    // The library takes anything over 1 as covered, and anything under 0 as open.
+    double fingers = between(pose->fingers, goal.fingers, share);
+    for (int hole = 0; hole < reed_max_holes; hole++) controls.covers.data[hole] = hole + 1 - fingers;
+
+    float block[block_size];
+    reed_Voice_render(&voice, &controls, (reed_MutableF32Slice){block, size});
+    for (size_t i = 0; i < size; i++) put_number(wav, (uint32_t)lrintf(32767 * block[i]), 2);
+    samples_written += size;
+  }
+  *pose = goal;
+}
+
+int main(int argc, char **argv) {
+  if (argc != 3) {
+    fputs("usage: perform SCRIPT OUTPUT.wav\n", stderr);
+    return 2;
+  }
+
+  FILE *script = fopen(argv[1], "r");
+  if (!script) file_failed(argv[1]);
+  FILE *wav = fopen(argv[2], "wb");
+  if (!wav) file_failed(argv[2]);
+  put_header(wav);
+
+  reed_Voice_new(&voice);
+  Pose pose = {.breath = 0, .lip = 0.5, .fingers = 0};
+  bool is_in_tune = false;
+  char *line = NULL;
+  for (size_t room = 0; getline(&line, &room, script) >= 0;) {
+    line_number++;
+    line[strcspn(line, "#")] = 0;
+    char *command = strtok(line, " \t\r\n");
+    if (!command) continue;
+
+    if (rate == 0 && !strcmp(command, "scale")) is_in_tune = set_up();
+    else if (rate == 0) refuse("expected scale");
+    else if (!strcmp(command, "hold")) perform(wav, &pose, false);
+    else if (!strcmp(command, "ramp")) perform(wav, &pose, true);
+    else refuse("expected hold or ramp");
+  }
+
+  free(line);
+  if (ferror(script)) file_failed(argv[1]);
+  if (rate == 0) refuse("expected scale");
+  if (fseek(wav, 0, SEEK_SET)) file_failed(argv[2]);
+  put_header(wav);
+  if (ferror(wav) || fclose(wav)) file_failed(argv[2]);
+  return is_in_tune ? 0 : 1;
+}

@@ -1,0 +1,84 @@
+"""Runs the performer, whose path is in PERFORM, and measures the sound files that it writes."""
+
+import math
+import os
+import pathlib
+import struct
+import subprocess
+import tempfile
+import unittest
+import wave
+
+
+def perform(script):
+    """Returns the finished process, and the sample rate and samples if there's a sound."""
+    with tempfile.TemporaryDirectory() as folder:
+        source, sound = pathlib.Path(folder, "in.txt"), os.path.join(folder, "out.wav")
+        source.write_text(script)
+        run = subprocess.run([os.environ["PERFORM"], source, sound], capture_output=True, text=True)
+        if run.returncode == 2:
+            return run, None, None
+        with wave.open(sound) as wav:
+            count = wav.getnframes()
+            return run, wav.getframerate(), struct.unpack(f"<{count}h", wav.readframes(count))
+
+
+def strength(samples, rate, hz):
+    """Returns the amplitude at one frequency, through a Hann window."""
+    total = 0
+    for at, sample in enumerate(samples):
+        angle = math.tau * hz * at / rate
+        window = 1 - math.cos(math.tau * at / len(samples))
+        total += sample * window * complex(math.cos(angle), math.sin(angle))
+    return 2 * abs(total) / len(samples)
+
+
+class Perform(unittest.TestCase):
+    def test_the_scale_in_the_file_is_in_tune_and_then_dies_away(self):
+        run, rate, samples = perform(pathlib.Path("phrases/scale.txt").read_text())
+        self.assertEqual((run.returncode, rate, len(samples)), (0, 44100, 9 * 17640))
+        for note, semitones in enumerate([0, 2, 4, 5, 7, 9, 11, 12]):
+            held = samples[note * 17640 + 6000 : (note + 1) * 17640]
+            flat, exact, sharp = (
+                strength(held, rate, 440 * 2 ** ((semitones - 7) / 12 + cents / 1200))
+                for cents in (-2, 0, 2)
+            )
+            self.assertGreater(exact, max(flat, sharp, 1000), f"note {note}")
+        self.assertEqual(set(samples[-8000:]), {0})
+
+    def test_the_demo_is_loud_enough_and_ends_in_silence(self):
+        run, _, samples = perform(pathlib.Path("phrases/blues.txt").read_text())
+        self.assertEqual(run.returncode, 0)
+        self.assertTrue(0.3 < max(map(abs, samples)) / 32767 < 0.6)
+        self.assertEqual(set(samples[-4000:]), {0})
+
+    def test_unreachable_notes_are_named_and_the_rest_is_played(self):
+        run, _, samples = perform("scale 48000 5 440 440.5 20000\nhold 100 0.5 0.5 1\n")
+        self.assertEqual(run.returncode, 1)
+        self.assertEqual(
+            [line for line in run.stdout.splitlines() if "unreachable" in line],
+            [
+                "note 0, 5.00 Hz: unreachable, too low",
+                "note 2, 440.50 Hz: unreachable, too close to the note below",
+                "note 3, 20000.00 Hz: unreachable, too high",
+            ],
+        )
+        self.assertGreater(max(samples), 3000)
+
+    def test_a_bad_script_is_refused(self):
+        for script, message in [
+            ("", "line 0: expected scale"),
+            ("hold 1 1 1 1", "line 1: expected scale"),
+            ("scale 100 440", "line 1: the sample rate is out of range"),
+            ("scale 48000 440 220", "line 1: the scale has to rise"),
+            ("scale 48000 440\nblow 1", "line 2: expected hold or ramp"),
+            ("scale 48000 440\nhold 1 loud 1 1", "line 2: expected a number"),
+            ("scale 48000 440\nhold 1 1", "line 2: expected MS BREATH LIP FINGERS"),
+            ("scale 48000 440\nhold 1e12 1 1 1", "line 2: that length won't fit"),
+        ]:
+            run, _, _ = perform(script)
+            self.assertEqual((run.returncode, run.stderr), (2, message + "\n"))
+
+
+if __name__ == "__main__":
+    unittest.main()

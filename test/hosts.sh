@@ -1,0 +1,10 @@
+#!/bin/sh
+# Builds the library for C, and runs the C callers' tests. It runs in the package's folder.
+set -eu
+
+stet build --lib c reed.stet -o dist/c
+for program in perform; do
+  cc -O2 -Wall -Wextra -Werror -iquote dist/c "hosts/c/$program.c" dist/c/libreed.a -lm -o "dist/$program"
+done
+
+PERFORM=dist/perform python3 -B hosts/c/perform_test.py

@@ -2,7 +2,7 @@
 //
 // Lengths are in steps there and back, as a tube's are.
 
-import ./glide { Pace, level_of }
+import ./glide { Level, Pace, level_of }
 import ./hole { Hole }
 import ./tube { Ring, Tube }
 
@@ -10,7 +10,7 @@ import ./tube { Ring, Tube }
 export const max_notes = 64
 export const max_holes = max_notes - 1
 
-// The longest bore that fits in the ring, beside each tube's two spare slots.
+// The longest bore that fits in the ring, beside each tube's two spare slots and the lip's stretch.
 pub const max_length = 3800.0
 pub const min_length = 4.0
 
@@ -22,6 +22,9 @@ const hole_place = 0.98
 
 // The share of a wave that's left after a round trip, even at the lowest frequencies.
 const round_trip_gain = 0.96
+
+// How much the lip's whole travel changes the length above the top hole.
+const lip_reach = 0.04
 
 pub type NoteIndex = Int where 0 <= it < max_notes
 pub type Length = F64 where min_length <= it <= max_length
@@ -99,6 +102,9 @@ pub fn Bore.aim_fingers(edit self, covers: [F32; max_holes]) {
 pub inline fn Bore.move_fingers(edit self, pace: Pace) {
   for edit section in @sections[..@section_count] { section.hole.move_finger(pace) }
 }
+
+// A slack reed sweeps more air as it swings, which acts as extra length and flattens the note.
+pub inline fn Bore.fit_lip(edit self, lip: Level) { @barrel.stretch(1.0 + lip_reach * (0.5 - lip)) }
 
 // Begins a step, and returns the wave that arrives at the reed.
 pub inline fn Bore.receive(edit self) -> F64 { round_trip_gain * @barrel.receive(@ring) }

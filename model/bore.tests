@@ -52,6 +52,7 @@ type PlainTube { tube: Tube, ring: Ring = Ring() }
 test "tubes that share a ring act as they would with one each, even in the largest bore" {
   lengths = List.filled_by(max_notes, i => max_length - 58.01 * F64(i))
   var bore = bore_of(lengths, [0.0, 1.0, 0.5])
+  bore.fit_lip(0.0)
   var holes = bore.sections.map(section => section.hole)
   var tubes = bore.sections.map(section => PlainTube { tube: section.tube })
   tubes.push(PlainTube { tube: bore.barrel })

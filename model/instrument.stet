@@ -28,7 +28,7 @@ const hiss_floor = 1e-40
 pub data Controls {
   // 0 is no breath, and 1 is the hardest. The reed starts to speak at about 0.1.
   breath: F32,
-  // 0 is slack, 0.5 is neutral and 1 is tight.
+  // 0 is slack, 0.5 is neutral and 1 is tight. A tighter lip sharpens the note.
   lip: F32,
   // 0 is open, and 1 is covered. Note n of the scale has the first n holes open.
   covers: [F32; max_holes],
@@ -116,6 +116,7 @@ pub fn Instrument.next_sample(edit self) -> F32 {
 
   @breath.advance(@pace)
   @lip.advance(@pace)
+  @bore.fit_lip(@lip.level)
   @bore.move_fingers(@pace)
 
   breath = @breath.level

@@ -59,6 +59,14 @@ test "the note dies away when the breath stops, or its sensor breaks" {
   expect instrument.play(blowing(each(0.0, -5.0, F32.nan(), F32.infinity()))).peak < 1e-5
 }
 
+test "a slack lip flattens the note, and a tight one sharpens it" {
+  var instrument = two_notes()
+  (lip, low, high) = each((F32(0.0), -45.0, -25.0), (1.0, 25.0, 45.0))
+  neutral = instrument.play(Controls.for_note(1))
+  bent = instrument.play(Controls { ..Controls.for_note(1), lip })
+  expect neutral.hz is some(from) and bent.hz is some(to) and low < cents_between(from, to) < high
+}
+
 test "a broken lip or finger sensor leaves the note as it was" {
   var instrument = two_notes()
   before = instrument.play(Controls { ..Controls.for_note(1), lip: 0.9 })

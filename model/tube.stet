@@ -5,7 +5,8 @@
 
 pub const ring_size = 4096
 
-pub type Delay = F64 where 1.0 <= it <= 4000.0
+type Delay = F64 where 0.0 <= it <= 3900.0
+pub type Stretch = F64 where 0.97 <= it <= 1.03
 type Slot = Int where 0 <= it < ring_size
 
 // The walls smear a pulse over this share of the distance that it has gone, so that they dull every
@@ -30,6 +31,7 @@ inline fn Ring.index(self, slot: Int) -> Slot {
 
 pub type Tube {
   first_slot: Slot = 0,
+  rest_delay: Delay = 1.0,
   whole_steps: Slot = 1,
   fraction: F64 = 0.0,
   wall_pace: F64 = 1.0,
@@ -41,7 +43,7 @@ pub fn Tube.unused() -> Tube { Tube {} }
 // Makes the tube that runs from `near` to `far`, as measured from the reed. Its run in the ring
 // comes straight after that of `previous`.
 pub fn Tube.new(near: F64, far: F64, previous: Tube) -> Tube {
-  require 0.0 <= near <= 4000.0, 0.0 <= far <= 4000.0, far - near >= 1.01
+  require 0.0 <= near <= 3800.0, 0.0 <= far <= 3800.0, far - near >= 1.01
 
   // The walls' filter is late by `lag`, which counts toward the tube's length.
   length = far - near
@@ -49,13 +51,16 @@ pub fn Tube.new(near: F64, far: F64, previous: Tube) -> Tube {
   lag = min((variance + 0.25).sqrt() - 0.5, (length - 1.0) / 2.0)
 
   first_slot = (previous.first_slot + previous.whole_steps + 2) & (ring_size - 1)
-  var tube = Tube { first_slot, wall_pace: 1.0 / (1.0 + lag) }
-  tube.set_delay(length - lag)
+  var tube = Tube { first_slot, rest_delay: length - lag, wall_pace: 1.0 / (1.0 + lag) }
+  tube.stretch(1.0)
   tube
 }
 
-fn Tube.set_delay(edit self, delay: Delay) {
-  @whole_steps = delay.to_int(1, 4000) else never
+// Only the last tube in a ring has room to be made longer.
+pub inline fn Tube.stretch(edit self, factor: Stretch) {
+  // A wave can't come back in the step that it was sent.
+  delay = max(@rest_delay * factor, 1.0)
+  @whole_steps = delay.to_int_clamped(1, ring_size - 1)
   @fraction = delay - F64(@whole_steps)
 }
 

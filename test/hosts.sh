@@ -3,8 +3,9 @@
 set -eu
 
 stet build --lib c reed.stet -o dist/c
-for program in perform; do
+for program in perform listen; do
   cc -O2 -Wall -Wextra -Werror -iquote dist/c "hosts/c/$program.c" dist/c/libreed.a -lm -o "dist/$program"
 done
 
 PERFORM=dist/perform python3 -B hosts/c/perform_test.py
+dist/listen

@@ -1,0 +1,174 @@
+// Plays the built library as firmware would, and checks NOTES.md's rules from the sound alone. It
+// measures pitch by matching the waveform with itself, which isn't how the library's tuner does.
+
+#include "reed.h"
+#include <math.h>
+#include <stdio.h>
+#include <stdlib.h>
+
+typedef struct { const char *name; int rate, count; double lowest_hz, semitones[12]; } Scale;
+
+// The steps between a scale's notes repeat, up to the first 0.
+static const Scale scales[] = {
+  {"major", 44100, 8, 261.63, {2, 2, 1, 2, 2, 2, 1}},
+  {"two chromatic octaves", 48000, 25, 146.83, {1}},
+  {"bass pentatonic", 16000, 6, 32.70, {3, 2, 2, 3, 2}},
+  {"piccolo", 192000, 8, 1174.66, {2, 1, 2, 2, 1, 2, 2}},
+  {"quarter tones", 8000, 9, 392.00, {1.5, 0.5, 2, 1.5}},
+  {"wide leaps", 22050, 6, 110.00, {12, 1, 6, 5, 12}},
+};
+
+static const Scale *scale;
+static double pitches[reed_max_notes];
+static reed_Voice at_rest, voice;
+static int failures;
+
+// What was played last.
+static float sound[1 << 20];
+static int sound_size;
+
+#define EXPECT(condition, ...) \
+  do { \
+    if (condition) break; \
+    failures++; \
+    printf("%s, line %d: ", scale->name, __LINE__); \
+    printf(__VA_ARGS__); \
+    putchar('\n'); \
+  } while (0)
+
+static void play(reed_Controls controls, double seconds) {
+  sound_size = (int)ceil(seconds * scale->rate);
+  if (sound_size > (int)(sizeof sound / sizeof *sound)) abort();
+  for (int at = 0; at < sound_size; at += 64) {
+    size_t size = sound_size - at < 64 ? sound_size - at : 64;
+    reed_Voice_render(&voice, &controls, (reed_MutableF32Slice){sound + at, size});
+  }
+}
+
+static reed_Controls fingering(int note, float breath) {
+  reed_Controls controls = {.breath = breath, .lip = 0.5};
+  for (int hole = note; hole < reed_max_holes; hole++) controls.covers.data[hole] = 1;
+  return controls;
+}
+
+// Gives a note time to settle, and then records a stretch of it.
+static void hold(reed_Controls controls, double hz) {
+  play(controls, 0.1 + 40 / hz);
+  play(controls, 0.03 + 14 / hz);
+}
+
+static double peak(void) {
+  double most = 0;
+  for (int i = 0; i < sound_size; i++) {
+    if (isnan(sound[i])) return INFINITY;
+    most = fmax(most, fabs(sound[i]));
+  }
+  return most;
+}
+
+// Returns how unlike itself the sound is after a lag, which is about 1 for noise and 0 for a period.
+static double mismatch(int lag) {
+  double difference = 0, energy = 0;
+  for (int i = 0; i < sound_size / 4; i++) {
+    double a = sound[i], b = sound[i + lag];
+    difference += (a - b) * (a - b);
+    energy += a * a + b * b;
+  }
+  return difference / energy;
+}
+
+// Returns how far the sound is above `hz`, or NaN if it isn't a tone within a few semitones of that.
+static double cents_above(double hz) {
+  double period = scale->rate / hz;
+
+  // A squeak on a harmonic would repeat at this period too, so rule that out.
+  for (int harmonic = 2; harmonic <= 7; harmonic++)
+    if (period / harmonic > 3 && !(mismatch((int)lround(period / harmonic)) > 0.3)) return NAN;
+
+  // Each pass matches more periods at once, and so needs to search less widely.
+  for (int periods = 1; 1.25 * periods * period < 0.75 * sound_size - 3; periods *= 2) {
+    int best = (int)lround(periods * period), reach = 1 + (int)(period / (periods == 1 ? 6 : 200));
+    double middle = INFINITY;
+    for (int lag = best - reach, last = best + reach; lag <= last; lag++) {
+      double here = mismatch(lag);
+      if (here < middle) middle = here, best = lag;
+    }
+
+    if (!(middle < 0.2)) return NAN;
+    double before = mismatch(best - 1), after = mismatch(best + 1);
+    period = (best + (before - after) / (2 * (before - 2 * middle + after))) / periods;
+  }
+  return 1200 * log2(scale->rate / period / hz);
+}
+
+static void check_tuning_and_swell(int note) {
+  static const float breaths[] = {0.2, 0.3, 0.5, 0.7, 1};
+  double softer = 0.005;
+  for (int i = 0; i < 5; i++) {
+    voice = at_rest;
+    hold(fingering(note, breaths[i]), pitches[note]);
+    double cents = cents_above(pitches[note]);
+    EXPECT(fabs(cents) <= (breaths[i] == 0.5 ? 2 : 10), "note %d is %.2f cents off at breath %.1f",
+           note, cents, breaths[i]);
+    EXPECT(peak() > 1.3 * softer, "note %d doesn't swell at breath %.1f", note, breaths[i]);
+    softer = peak();
+  }
+}
+
+// Slowly uncovers the hole that takes the note below up to this one.
+static void check_bend(int note) {
+  double interval = 1200 * log2(pitches[note] / pitches[note - 1]), last = 0;
+  reed_Controls controls = fingering(note - 1, 0.5);
+  voice = at_rest;
+  for (int eighths = 1; eighths <= 8; eighths++) {
+    controls.covers.data[note - 1] = 1 - eighths / 8.0;
+    double hz = 1 / ((8 - eighths) / 8.0 / pitches[note - 1] + eighths / 8.0 / pitches[note]);
+    hold(controls, hz);
+    double cents = cents_above(hz) + 1200 * log2(hz / pitches[note - 1]);
+    EXPECT(last < cents && cents < last + interval / 4, "note %d bends from %.1f to %.1f", note, last, cents);
+    EXPECT(eighths != 4 || fabs(cents / interval - 0.5) < 0.15, "half of hole %d gives %.1f", note - 1, cents);
+    last = cents;
+  }
+}
+
+static void check_dying_away(int note) {
+  voice = at_rest;
+  hold(fingering(note, 1), pitches[note]);
+  double loud = peak();
+  play(fingering(note, 0), 0.002);
+  play(fingering(note, 0), 1 / pitches[note]);
+  EXPECT(peak() > loud / 4, "note %d is cut off", note);
+
+  play(fingering(note, 0), 0.05 + 10 / pitches[0]);
+  play(fingering(note, 0), 0.1);
+  EXPECT(peak() < loud / 1000, "note %d lingers at %g", note, peak());
+
+  // No sound may be left trapped behind a covered hole.
+  play(fingering(0, 0), 0.2 + 120 / pitches[0]);
+  play(fingering(scale->count - 1, 0), 0.1);
+  EXPECT(peak() == 0, "note %d never falls silent: %g", note, peak());
+}
+
+int main(void) {
+  for (scale = scales; scale < scales + sizeof scales / sizeof *scales; scale++) {
+    pitches[0] = scale->lowest_hz;
+    for (int note = 1, step = 0; note < scale->count; note++, step++) {
+      if (scale->semitones[step] == 0) step = 0;
+      pitches[note] = pitches[note - 1] * exp2(scale->semitones[step] / 12);
+    }
+
+    reed_Voice_new(&at_rest);
+    reed_TuningOrProblem tuning =
+      reed_Voice_set_up(&at_rest, scale->rate, (reed_F64Slice){pitches, scale->count});
+    EXPECT(tuning.kind == reed_TuningOrProblem_ok && tuning.ok.unreachable_count == 0, "not tuned");
+
+    for (int note = 0; note < scale->count; note++) {
+      check_tuning_and_swell(note);
+      if (note > 0) check_bend(note);
+      check_dying_away(note);
+    }
+  }
+
+  printf("%d failures\n", failures);
+  return failures > 0;
+}

@@ -36,13 +36,21 @@ static int sound_size;
     putchar('\n'); \
   } while (0)
 
-static void play(reed_Controls controls, double seconds) {
-  sound_size = (int)ceil(seconds * scale->rate);
-  if (sound_size > (int)(sizeof sound / sizeof *sound)) abort();
-  for (int at = 0; at < sound_size; at += 64) {
-    size_t size = sound_size - at < 64 ? sound_size - at : 64;
-    reed_Voice_render(&voice, &controls, (reed_MutableF32Slice){sound + at, size});
+// Adds to the recording.
+static void play_on(reed_Controls controls, double seconds) {
+  int end = sound_size + (int)ceil(seconds * scale->rate);
+  if (end > (int)(sizeof sound / sizeof *sound)) abort();
+  while (sound_size < end) {
+    size_t size = end - sound_size < 64 ? end - sound_size : 64;
+    reed_Voice_render(&voice, &controls, (reed_MutableF32Slice){sound + sound_size, size});
+    sound_size += size;
   }
+}
+
+// Starts a new recording.
+static void play(reed_Controls controls, double seconds) {
+  sound_size = 0;
+  play_on(controls, seconds);
 }
 
 static reed_Controls fingering(int note, float breath) {
@@ -149,6 +157,89 @@ static void check_dying_away(int note) {
   EXPECT(peak() == 0, "note %d never falls silent: %g", note, peak());
 }
 
+// Returns the size of the sound's sharpest corner. A click is a far sharper one than a tone has.
+static double sharpness(void) {
+  double most = 0;
+  for (int i = 2; i < sound_size; i++) most = fmax(most, fabs(sound[i] - 2.0 * sound[i - 1] + sound[i - 2]));
+  return most;
+}
+
+// Slurs from every note to every other, with all the fingers jumping at once.
+static void check_slurs(float breath) {
+  static reed_Voice sounding[reed_max_notes];
+  double peaks[reed_max_notes], corners[reed_max_notes];
+  for (int note = 0; note < scale->count; note++) {
+    voice = at_rest;
+    hold(fingering(note, breath), pitches[note]);
+    sounding[note] = voice;
+    peaks[note] = peak();
+    corners[note] = sharpness();
+  }
+
+  for (int from = 0; from < scale->count; from++) {
+    for (int to = 0; to < scale->count; to++) {
+      // The recording starts before the fingers move, so that a jump at that moment is in it.
+      voice = sounding[from];
+      play(fingering(from, breath), 0.001);
+      play_on(fingering(to, breath), 0.1 + 30 / pitches[to]);
+      double corner = sharpness() / fmax(corners[from], corners[to]);
+      double bump = peak() / fmax(peaks[from], peaks[to]);
+      EXPECT(corner < 1.5 && bump < 1.2, "%d to %d clicks: %.2f, %.2f", from, to, corner, bump);
+
+      play(fingering(to, breath), 0.03 + 14 / pitches[to]);
+      double cents = cents_above(pitches[to]);
+      EXPECT(fabs(cents) <= (breath == 0.5 ? 2 : 10), "%d to %d lands %.2f cents off", from, to, cents);
+    }
+  }
+}
+
+static double random_share(void) {
+  static uint64_t state = 1;
+  state = state * 6364136223846793005u + 1442695040888963407u;
+  return (state >> 11) / 0x1p53;
+}
+
+static float wild_reading(void) {
+  static const float odd[] = {0, 1, 1, 1, 3e38, 3e38, -3e38, 1e-45, NAN, INFINITY, -INFINITY};
+  return random_share() < 0.2 ? random_share() : odd[(int)(random_share() * 11)];
+}
+
+// Feeds the voice nonsense, and then shakes each control in time with a note, which is how a swing
+// is pumped up. Neither may be much louder than hard blowing, or need the limit at the ceiling.
+static void check_wild_readings(void) {
+  double hardest = 0, wildest = 0;
+  for (int note = 0; note < scale->count; note++) {
+    voice = at_rest;
+    hold(fingering(note, 1), pitches[note]);
+    hardest = fmax(hardest, peak());
+  }
+
+  reed_Controls controls = fingering(0, 1);
+  for (int block = 0; block < 1500; block++) {
+    controls.breath = wild_reading();
+    controls.lip = wild_reading();
+    for (int hole = 0; hole < reed_max_holes; hole++)
+      if (random_share() < 0.3) controls.covers.data[hole] = wild_reading();
+    play(controls, pow(10, -5 + 4 * random_share()));
+    wildest = fmax(wildest, peak());
+  }
+
+  for (int trial = 0; trial < 42; trial++) {
+    int note = (int)(random_share() * scale->count), shaken = 1 + trial % 7;
+    for (int half_cycle = 0; half_cycle < 200; half_cycle++) {
+      bool is_up = half_cycle % 2;
+      controls = fingering(shaken & 1 && is_up ? scale->count - 1 : note, !(shaken & 2) || is_up);
+      if (shaken & 4) controls.lip = is_up;
+      play(controls, (trial % 2 ? 0.5 : 0.25) / pitches[note]);
+      wildest = fmax(wildest, peak());
+    }
+  }
+
+  EXPECT(wildest < 1.5 * hardest && wildest < reed_ceiling, "%.2f against %.2f", wildest, hardest);
+  hold(fingering(0, 0.5), pitches[0]);
+  EXPECT(fabs(cents_above(pitches[0])) <= 2, "the voice doesn't recover");
+}
+
 int main(void) {
   for (scale = scales; scale < scales + sizeof scales / sizeof *scales; scale++) {
     pitches[0] = scale->lowest_hz;
@@ -167,6 +258,11 @@ int main(void) {
       if (note > 0) check_bend(note);
       check_dying_away(note);
     }
+
+    check_slurs(0.25);
+    check_slurs(0.5);
+    check_slurs(1);
+    check_wild_readings();
   }
 
   printf("%d failures\n", failures);

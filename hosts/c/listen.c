@@ -5,6 +5,7 @@
 #include <math.h>
 #include <stdio.h>
 #include <stdlib.h>
+#include <string.h>
 
 typedef struct { const char *name; int rate, count; double lowest_hz, semitones[12]; } Scale;
 
@@ -77,7 +78,7 @@ static double peak(void) {
 // Returns how unlike itself the sound is after a lag, which is about 1 for noise and 0 for a period.
 static double mismatch(int lag) {
   double difference = 0, energy = 0;
-  for (int i = 0; i < sound_size / 4; i++) {
+  for (int i = 0; i < sound_size / 4; i += 1 + sound_size / 8000) {
     double a = sound[i], b = sound[i + lag];
     difference += (a - b) * (a - b);
     energy += a * a + b * b;
@@ -102,9 +103,11 @@ static double cents_above(double hz) {
       if (here < middle) middle = here, best = lag;
     }
 
-    if (!(middle < 0.2)) return NAN;
+    // The best match lies between two samples, at the foot of a parabola.
     double before = mismatch(best - 1), after = mismatch(best + 1);
-    period = (best + (before - after) / (2 * (before - 2 * middle + after))) / periods;
+    double shift = (before - after) / (2 * (before - 2 * middle + after));
+    if (!(middle - shift * (before - after) / 4 < 0.2)) return NAN;
+    period = (best + shift) / periods;
   }
   return 1200 * log2(scale->rate / period / hz);
 }
@@ -240,19 +243,64 @@ static void check_wild_readings(void) {
   EXPECT(fabs(cents_above(pitches[0])) <= 2, "the voice doesn't recover");
 }
 
-int main(void) {
-  for (scale = scales; scale < scales + sizeof scales / sizeof *scales; scale++) {
-    pitches[0] = scale->lowest_hz;
-    for (int note = 1, step = 0; note < scale->count; note++, step++) {
-      if (scale->semitones[step] == 0) step = 0;
-      pitches[note] = pitches[note - 1] * exp2(scale->semitones[step] / 12);
+// Sets up a scale that may be partly out of reach, and checks the report against the sound. Returns
+// how many notes were out of reach.
+static int check_report(void) {
+  reed_Voice_new(&at_rest);
+  reed_TuningOrProblem tuning =
+    reed_Voice_set_up(&at_rest, scale->rate, (reed_F64Slice){pitches, scale->count});
+  if (tuning.kind != reed_TuningOrProblem_ok) abort();
+
+  int unreachable = 0;
+  for (int note = 0; note < scale->count; note++) {
+    reed_Note report = tuning.ok.notes.data[note];
+    if (report.kind == reed_Note_unreachable) {
+      unreachable++;
+      continue;
     }
 
-    reed_Voice_new(&at_rest);
-    reed_TuningOrProblem tuning =
-      reed_Voice_set_up(&at_rest, scale->rate, (reed_F64Slice){pitches, scale->count});
-    EXPECT(tuning.kind == reed_TuningOrProblem_ok && tuning.ok.unreachable_count == 0, "not tuned");
+    voice = at_rest;
+    hold(fingering(note, 0.5), pitches[note]);
+    double cents = cents_above(pitches[note]);
+    EXPECT(report.kind == reed_Note_in_tune && fabs(cents) <= 2 && fabs(cents - report.in_tune.cents) < 1,
+           "%.2f Hz at %d is %.2f cents off", pitches[note], scale->rate, cents);
+  }
 
+  EXPECT(tuning.ok.unreachable_count == unreachable, "the count is wrong");
+  return unreachable;
+}
+
+static void check_random_scales(void) {
+  static Scale drawn = {.name = "random"};
+  scale = &drawn;
+  int notes = 0, unreachable = 0;
+  for (int trial = 0; trial < 60; trial++) {
+    drawn.rate = (int)(reed_min_sample_rate * pow(24, random_share()));
+    drawn.count = 1 + (int)(12 * random_share());
+    pitches[0] = 20 * pow(100, random_share());
+    for (int note = 1; note < drawn.count; note++)
+      pitches[note] = pitches[note - 1] * exp2(pow(300, -random_share()));
+    notes += drawn.count;
+    unreachable += check_report();
+  }
+
+  EXPECT(0 < unreachable && unreachable < notes / 3, "%d of %d are out of reach", unreachable, notes);
+}
+
+static void use_scale(const Scale *chosen) {
+  scale = chosen;
+  pitches[0] = scale->lowest_hz;
+  for (int note = 1, step = 0; note < scale->count; note++, step++) {
+    if (scale->semitones[step] == 0) step = 0;
+    pitches[note] = pitches[note - 1] * exp2(scale->semitones[step] / 12);
+  }
+
+  EXPECT(check_report() == 0, "some notes are out of reach");
+}
+
+static void check_rules(void) {
+  for (size_t i = 0; i < sizeof scales / sizeof *scales; i++) {
+    use_scale(&scales[i]);
     for (int note = 0; note < scale->count; note++) {
       check_tuning_and_swell(note);
       if (note > 0) check_bend(note);
@@ -264,7 +312,24 @@ int main(void) {
     check_slurs(1);
     check_wild_readings();
   }
+}
 
-  printf("%d failures\n", failures);
+static void check_limits(void) {
+  check_random_scales();
+
+  static const Scale largest = {"largest", reed_max_sample_rate, reed_max_notes, 25.5, {1}};
+  use_scale(&largest);
+  check_wild_readings();
+}
+
+int main(int argc, char **argv) {
+  if (argc == 2 && !strcmp(argv[1], "rules")) check_rules();
+  else if (argc == 2 && !strcmp(argv[1], "limits")) check_limits();
+  else {
+    fputs("usage: listen rules|limits\n", stderr);
+    return 2;
+  }
+
+  printf("%s: %d failures\n", argv[1], failures);
   return failures > 0;
 }

@@ -1,10 +1,13 @@
 // A reed instrument's voice for C firmware. Set a Voice up for a scale, and then ask it for one
 // block of samples at a time, with the latest readings of the sensors.
 
+// A panic would stop the firmware.
+must not panic
+
 import ./model/bore { max_notes }
 import ./model/instrument { Controls, Instrument, SampleRate }
 import ./model/output { ceiling }
-import ./model/tuner { Note, tune }
+import ./model/tuner { Note, is_honest, tune }
 
 // Why a voice couldn't be set up. An Int is the position of the note in the scale.
 pub type Problem = bad_sample_rate | empty_scale | too_many_notes | bad_pitch(Int) | not_rising(Int)
@@ -25,6 +28,20 @@ export fn Voice.new() -> Voice { Voice { instrument: Instrument(), is_playable: 
 // Places the holes for a scale, which is a rising list of pitches in hertz, and leaves the voice at
 // rest. It plays and listens to each note, which is too slow for an audio callback.
 export fn Voice.set_up(edit self, sample_rate: Int, scale: [F64]) -> Tuning fails Problem {
+  spec is_usable = 8000 <= sample_rate <= 192_000
+    and 1 <= scale.size <= 64
+    and scale.all(hz => hz.is_finite() and hz > 0.0)
+    and every at in 1..scale.size { scale[at - 1] < scale[at] }
+
+  claim succeeds == is_usable
+  claim if succeeds {
+    every note in result.notes { is_honest(note) }
+  }
+
+  claim if fails { identical(self, old self) }
+  claim never allocates
+  claim terminates
+
   rate = SampleRate.of(sample_rate) else fail :bad_sample_rate
   if scale.is_empty() { fail :empty_scale }
   if scale.size > max_notes { fail :too_many_notes }
@@ -41,6 +58,8 @@ export fn Voice.set_up(edit self, sample_rate: Int, scale: [F64]) -> Tuning fail
 // Fills a block of any size with the next mono samples, as the controls glide to these readings.
 export fn Voice.render(edit self, controls: Controls, edit block: [F32]) {
   claim every sample in block { -ceiling <= sample <= ceiling }
+  claim never allocates
+  claim terminates
 
   if not @is_playable {
     block.fill(0.0)

@@ -55,6 +55,8 @@ pub fn Layout.add(edit self, vent: Vent) -> Bool {
 
 // Returns a vent's distance from the reed.
 pub fn Layout.position(self, at: NoteIndex) -> F64 {
+  claim 3.0 <= result <= max_length
+
   if at == 0 { @vents[at].length } else { @vents[at].length * hole_place }
 }
 
@@ -84,6 +86,7 @@ pub fn Bore.rebuild(edit self, layout: Layout) {
   for at in 1..layout.count {
     vent = layout.vents[at]
     position = layout.position(at)
+    prove layout.position(at - 1) - position >= 1.01
     hole = Hole(position, vent.length, length_below: layout.vents[at - 1].length)
     tube = Tube(position, layout.position(at - 1), tube)
     @sections[at - 1] = Section { hole, tube, sensor: vent.note - 1 }
@@ -104,7 +107,11 @@ pub inline fn Bore.move_fingers(edit self, pace: Pace) {
 }
 
 // A slack reed sweeps more air as it swings, which acts as extra length and flattens the note.
-pub inline fn Bore.fit_lip(edit self, lip: Level) { @barrel.stretch(1.0 + lip_reach * (0.5 - lip)) }
+pub inline fn Bore.fit_lip(edit self, lip: Level) {
+  factor = 1.0 + lip_reach * (0.5 - lip)
+  prove 0.97 <= factor <= 1.03
+  @barrel.stretch(factor)
+}
 
 // Begins a step, and returns the wave that arrives at the reed.
 pub inline fn Bore.receive(edit self) -> F64 { round_trip_gain * @barrel.receive(@ring) }

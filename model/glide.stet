@@ -24,7 +24,7 @@ pub type Glide { target: Level, lead: Level, pub readonly level: Level }
 pub fn Glide.new(level: Level) -> Glide { Glide { target: level, lead: level, level } }
 
 pub fn Glide.aim(edit self, target: Level) {
-  claim @level == old @level
+  claim @target == target and @level == old @level
 
   @target = target
 }

@@ -90,6 +90,7 @@ pub fn Instrument.new() -> Instrument {
 pub fn Instrument.rebuild(edit self, layout: Layout, rate: SampleRate) {
   require layout.count > 0
 
+  prove 0.0001 <= 1.0 / (glide_time * F64(rate)) <= 0.1
   @steps_per_sample = steps_per_sample(rate)
   @pace = 1.0 / (glide_time * F64(rate))
   @breath = Glide(0.0)

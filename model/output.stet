@@ -54,6 +54,7 @@ pub inline fn Output.radiate(edit self, outflow: F64) {
 // and holds even if a bug has filled the model with nonsense.
 pub fn Output.sample(self) -> F32 {
   claim -ceiling <= result <= ceiling
+  claim if 1e-6 <= (gain * @sound).abs() <= 0.74 { result == F32(gain * @sound) }
 
   sound = gain * @sound
   if sound.abs() >= silence { F32(sound).clamp(-ceiling, ceiling) } else { 0.0 }

@@ -50,6 +50,8 @@ pub fn Tube.new(near: F64, far: F64, previous: Tube) -> Tube {
   variance = smear * smear * length * (far + near)
   lag = min((variance + 0.25).sqrt() - 0.5, (length - 1.0) / 2.0)
 
+  prove 0.0 <= length - lag <= 3900.0
+
   first_slot = (previous.first_slot + previous.whole_steps + 2) & (ring_size - 1)
   var tube = Tube { first_slot, rest_delay: length - lag, wall_pace: 1.0 / (1.0 + lag) }
   tube.stretch(1.0)

@@ -41,11 +41,22 @@ pub type Note = not_in_scale | in_tune(Placed) | unreachable(Reason)
 // The tuner's work so far. A note is in the layout unless it has been given up as unreachable.
 type Tuner { scale: [F64], rate: SampleRate, lengths: [F64; max_notes], notes: [Note; max_notes] }
   where scale.size <= max_notes
+  claim every note in @notes { is_honest(note) }
+
+// A note is only called in tune if what was heard is within 2 cents.
+pub spec fn is_honest(note: Note) -> Bool {
+  if note is :in_tune(heard) { heard.cents.abs() <= 2.0 } else { true }
+}
+
+spec fn Tuner.is_for_scale(self, layout: Layout) -> Bool {
+  every at in 0..layout.count { layout.vents[at].note < @scale.size }
+}
 
 // Builds the instrument for a scale, and returns what became of each note. The instrument is only
 // playable if some note is in tune.
 pub fn tune(edit instrument: Instrument, scale: [F64], rate: SampleRate) -> [Note; max_notes] {
   require scale.size <= max_notes
+  claim every note in result { is_honest(note) }
 
   var tuner = Tuner { scale, rate, lengths: [0.0; max_notes], notes: [:not_in_scale; max_notes] }
   for note, hz in scale {
@@ -72,8 +83,12 @@ pub fn tune(edit instrument: Instrument, scale: [F64], rate: SampleRate) -> [Not
 
 // Gives each note its vent, from the lowest up, and gives up those that don't fit.
 fn Tuner.lay_out(edit self) -> Layout {
+  claim @is_for_scale(result)
+
   var layout = Layout()
   for note in 0..@scale.size {
+    invariant @is_for_scale(layout)
+
     if @notes[note] is :unreachable(_) { continue }
 
     if Length.of(@lengths[note]) is some(length) {
@@ -103,6 +118,8 @@ fn Tuner.move_holes(edit self, edit instrument: Instrument) -> F64 {
 
 // Records how each note of a layout sounds. Returns false if any had to be given up.
 fn Tuner.audition(edit self, edit instrument: Instrument, layout: Layout) -> Bool {
+  proved require @is_for_scale(layout)
+
   var has_passed = true
   for at in 0..layout.count {
     match @hear(edit instrument, layout, at, tolerance_cents) {
@@ -122,7 +139,8 @@ fn Tuner.hear(
   at: NoteIndex,
   limit: F64,
 ) -> Placed? {
-  require at < layout.count
+  require at < layout.count, layout.vents[at].note < @scale.size
+  claim if result is some(heard) { heard.cents.abs() <= limit }
 
   note = layout.vents[at].note
   instrument.rebuild(layout, @rate)

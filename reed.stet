@@ -38,6 +38,10 @@ export fn Voice.set_up(edit self, sample_rate: Int, scale: [F64]) -> Tuning fail
     every note in result.notes { is_honest(note) }
   }
 
+  claim if succeeds {
+    every at in 0..scale.size { result.notes[at] is not :not_in_scale }
+  }
+
   claim if fails { identical(self, old self) }
   claim never allocates
   claim terminates

@@ -48,6 +48,12 @@ pub spec fn is_honest(note: Note) -> Bool {
   if note is :in_tune(heard) { heard.cents.abs() <= 2.0 } else { true }
 }
 
+spec fn Tuner.has_verdict(self, note: Int) -> Bool { @notes[note] is not :not_in_scale }
+
+spec fn has_vent(layout: Layout, note: Int) -> Bool {
+  any at in 0..layout.count { layout.vents[at].note == note }
+}
+
 spec fn Tuner.is_for_scale(self, layout: Layout) -> Bool {
   every at in 0..layout.count { layout.vents[at].note < @scale.size }
 }
@@ -57,6 +63,7 @@ spec fn Tuner.is_for_scale(self, layout: Layout) -> Bool {
 pub fn tune(edit instrument: Instrument, scale: [F64], rate: SampleRate) -> [Note; max_notes] {
   require scale.size <= max_notes
   claim every note in result { is_honest(note) }
+  claim every note in 0..scale.size { result[note] is not :not_in_scale }
 
   var tuner = Tuner { scale, rate, lengths: [0.0; max_notes], notes: [:not_in_scale; max_notes] }
   for note, hz in scale {
@@ -70,7 +77,9 @@ pub fn tune(edit instrument: Instrument, scale: [F64], rate: SampleRate) -> [Not
 
   // Giving up a note changes the bore a little, so the others then have to be heard again. That
   // can happen once for each note at most.
-  for _ in 0..=scale.size {
+  for pass in 0..scale.size + 1 {
+    invariant pass == 0 or every note in 0..scale.size { tuner.has_verdict(note) }
+
     layout = tuner.lay_out()
     if tuner.audition(edit instrument, layout) {
       if layout.count > 0 { instrument.rebuild(layout, rate) }
@@ -84,10 +93,12 @@ pub fn tune(edit instrument: Instrument, scale: [F64], rate: SampleRate) -> [Not
 // Gives each note its vent, from the lowest up, and gives up those that don't fit.
 fn Tuner.lay_out(edit self) -> Layout {
   claim @is_for_scale(result)
+  claim every note in 0..@scale.size { @has_verdict(note) or has_vent(result, note) }
 
   var layout = Layout()
   for note in 0..@scale.size {
     invariant @is_for_scale(layout)
+    invariant every done in 0..note { @has_verdict(done) or has_vent(layout, done) }
 
     if @notes[note] is :unreachable(_) { continue }
 
@@ -119,9 +130,18 @@ fn Tuner.move_holes(edit self, edit instrument: Instrument) -> F64 {
 // Records how each note of a layout sounds. Returns false if any had to be given up.
 fn Tuner.audition(edit self, edit instrument: Instrument, layout: Layout) -> Bool {
   proved require @is_for_scale(layout)
+  claim every note in 0..max_notes {
+    if (old self).has_verdict(note) or has_vent(layout, note) { @has_verdict(note) }
+  }
 
   var has_passed = true
   for at in 0..layout.count {
+    invariant every note in 0..max_notes {
+      if (old self).has_verdict(note) { @has_verdict(note) }
+    }
+
+    invariant every done in 0..at { @has_verdict(layout.vents[done].note) }
+
     match @hear(edit instrument, layout, at, tolerance_cents) {
       some(heard) => @notes[layout.vents[at].note] = :in_tune(heard)
       none => has_passed = false

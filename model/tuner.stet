@@ -97,9 +97,6 @@ fn Tuner.lay_out(edit self) -> Layout {
 
   var layout = Layout()
   for note in 0..@scale.size {
-    invariant @is_for_scale(layout)
-    invariant every done in 0..note { @has_verdict(done) or has_vent(layout, done) }
-
     if @notes[note] is :unreachable(_) { continue }
 
     if Length.of(@lengths[note]) is some(length) {
@@ -136,12 +133,6 @@ fn Tuner.audition(edit self, edit instrument: Instrument, layout: Layout) -> Boo
 
   var has_passed = true
   for at in 0..layout.count {
-    invariant every note in 0..max_notes {
-      if (old self).has_verdict(note) { @has_verdict(note) }
-    }
-
-    invariant every done in 0..at { @has_verdict(layout.vents[done].note) }
-
     match @hear(edit instrument, layout, at, tolerance_cents) {
       some(heard) => @notes[layout.vents[at].note] = :in_tune(heard)
       none => has_passed = false

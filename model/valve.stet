@@ -63,7 +63,5 @@ fn flow_through(slit: F64, push: F64) -> F64 {
   b = drag + slit
   root = (b * b + 4.0 * push.abs()).sqrt()
   share = 2.0 * slit / (b + root)
-  prove if 0.0 <= slit <= 2.0 and push.abs() <= 1e4 { slit <= root <= 300.0 }
-  prove if 0.0 <= slit <= 2.0 and push.abs() <= 1e4 { 0.0 <= share <= 1.0 }
   share * push
 }

@@ -36,7 +36,7 @@ pub data Controls {
 
 // Returns the readings that play a note of the scale at half breath, with a neutral lip. Those are
 // what the note is tuned for.
-export fn Controls.for_note(note: NoteIndex) -> Controls {
+pub fn Controls.for_note(note: NoteIndex) -> Controls {
   var covers = [F32(1.0); max_holes]
   covers[..note].fill(0.0)
   Controls { breath: 0.5, lip: 0.5, covers }

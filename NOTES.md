@@ -12,3 +12,16 @@
 4. When I stop blowing, the note dies away.
 5. The note swells as I blow harder, and bends as I half cover a hole.
 6. The sound never stalls: asking for a block can't crash, hang or use the heap.
+
+## Other rules
+- A reading below 0 or above 1 counts as 0 or 1. So a breath sensor that's stuck high plays as loudly as the hardest breath.
+- A breath that's NaN or infinite counts as no breath. For the lip or a hole, such a reading keeps the last good one.
+- A hole is sealed from a cover of 0.95, and fully open up to 0.05.
+- The controls take about 15 ms to follow a jump in their readings. The size of a block doesn't affect the sound.
+- The lip bends the top note by about 35 cents each way, and lower notes by less.
+- An unreachable note gets no hole, and the other notes keep their fingerings. Its own fingering sounds the nearest reachable note below, or the lowest if there's none below.
+- A note is too low under 12 to 25 Hz, depending on the sample rate. It's too high over a quarter of the sample rate, or over about 10 kHz at 48 kHz.
+- Of two notes that are too close, the upper one is given up. At 48 kHz they have to be about 17 cents apart at 440 Hz, and twice that for each octave higher.
+- A voice is silent until it's set up, and if none of its notes can be reached.
+- A setup that's accepted cuts off any note that's sounding.
+- Low notes are quieter than high ones, and more so in a wide scale.

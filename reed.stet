@@ -6,7 +6,6 @@ must not panic
 
 import ./model/bore { max_notes }
 import ./model/instrument { Controls, Instrument, SampleRate }
-import ./model/output { ceiling }
 import ./model/tuner { Note, is_honest, tune }
 
 // Why a voice couldn't be set up. An Int is the position of the note in the scale.
@@ -61,7 +60,8 @@ export fn Voice.set_up(edit self, sample_rate: Int, scale: [F64]) -> Tuning fail
 
 // Fills a block of any size with the next mono samples, as the controls glide to these readings.
 export fn Voice.render(edit self, controls: Controls, edit block: [F32]) {
-  claim every sample in block { -ceiling <= sample <= ceiling }
+  // The limit is spelled out, so that raising `ceiling` breaks the proof.
+  claim every sample in block { -0.75 <= sample <= 0.75 }
   claim never allocates
   claim terminates
 

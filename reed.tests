@@ -68,6 +68,6 @@ test "no readings drive the sound up to the ceiling" (readings: List<Reading>) {
   for reading in readings {
     covers[..2].copy_from(reading.covers)
     controls = Controls { breath: reading.breath, lip: reading.lip, covers }
-    expect voice.play(controls, reading.size).all(sample => sample.abs() < ceiling)
+    expect voice.play(controls, reading.size).all(sample => sample.abs() < 0.75)
   }
 }

@@ -2,7 +2,7 @@
 
 import ./bore { Bore, Layout, NoteIndex, max_holes }
 import ./glide { Glide, Pace, level_of }
-import ./output { Output, ceiling }
+import ./output { Output }
 import ./valve { Embouchure, Valve }
 
 export const min_sample_rate = 8000
@@ -113,7 +113,7 @@ pub fn Instrument.aim(edit self, controls: Controls) {
 }
 
 pub fn Instrument.next_sample(edit self) -> F32 {
-  claim -ceiling <= result <= ceiling
+  claim -0.75 <= result <= 0.75
 
   @breath.advance(@pace)
   @lip.advance(@pace)

@@ -50,7 +50,7 @@ test "the reed needs some breath to speak, and then swells with it" {
     last = peak
   }
 
-  expect last < ceiling
+  expect last < 0.55
 }
 
 test "the note dies away when the breath stops, or its sensor breaks" {

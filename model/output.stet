@@ -53,7 +53,7 @@ pub inline fn Output.radiate(edit self, outflow: F64) {
 // The model stays under the ceiling by itself. The limit here is the last defense of her hearing,
 // and holds even if a bug has filled the model with nonsense.
 pub fn Output.sample(self) -> F32 {
-  claim -ceiling <= result <= ceiling
+  claim -0.75 <= result <= 0.75
   claim if 1e-6 <= (gain * @sound).abs() <= 0.74 { result == F32(gain * @sound) }
 
   sound = gain * @sound

@@ -20,6 +20,6 @@ test "a tone that would fold down into the notes' range is 30 dB quieter" {
 }
 
 test "nonsense from the model is limited or silenced" {
-  expect peak_for(2000.0, 1e200) == ceiling
+  expect peak_for(2000.0, 1e200) == 0.75
   expect peak_for(2000.0, F64.nan()) == 0.0
 }

@@ -216,6 +216,7 @@ static void check_wild_readings(void) {
     hold(fingering(note, 1), pitches[note]);
     hardest = fmax(hardest, peak());
   }
+  EXPECT(0.35 < hardest && hardest < 0.55, "the hardest breath peaks at %.2f", hardest);
 
   reed_Controls controls = fingering(0, 1);
   for (int block = 0; block < 1500; block++) {
@@ -238,7 +239,7 @@ static void check_wild_readings(void) {
     }
   }
 
-  EXPECT(wildest < 1.5 * hardest && wildest < reed_ceiling, "%.2f against %.2f", wildest, hardest);
+  EXPECT(wildest < 1.5 * hardest && wildest < 0.75, "%.2f against %.2f", wildest, hardest);
   hold(fingering(0, 0.5), pitches[0]);
   EXPECT(fabs(cents_above(pitches[0])) <= 2, "the voice doesn't recover");
 }

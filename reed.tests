@@ -50,6 +50,7 @@ test "setting up again leaves nothing of the earlier scale or sound" {
   var used = voice_for([110.0, 120.0, 130.0, 140.0]), fresh = voice_for(triad)
   _ = used.play(Controls { ..Controls.for_note(3), breath: 1.0, lip: 0.1 }, 3000)
   _ = used.set_up(48_000, triad)
+  expect used == fresh
   expect used.play(Controls.for_note(1), 3000) == fresh.play(Controls.for_note(1), 3000)
 }
 

@@ -75,24 +75,23 @@ pub fn Bore.new() -> Bore {
   Bore { ring: Ring(), barrel: Tube.unused(), sections: [section; max_holes], section_count: 0 }
 }
 
-// Makes this a silent bore of the given layout, with its holes covered.
-pub fn Bore.rebuild(edit self, layout: Layout) {
+// Makes a silent bore of the given layout, with its holes covered.
+pub fn Bore.of(layout: Layout) -> Bore {
   require layout.count > 0
 
-  @ring.clear()
-  @section_count = layout.count - 1
-
-  var tube = Tube.unused()
+  var bore = Bore(), tube = Tube.unused()
+  bore.section_count = layout.count - 1
   for at in 1..layout.count {
     vent = layout.vents[at]
     position = layout.position(at)
     prove layout.position(at - 1) - position >= 1.01
     hole = Hole(position, vent.length, length_below: layout.vents[at - 1].length)
     tube = Tube(position, layout.position(at - 1), tube)
-    @sections[at - 1] = Section { hole, tube, sensor: vent.note - 1 }
+    bore.sections[at - 1] = Section { hole, tube, sensor: vent.note - 1 }
   }
 
-  @barrel = Tube(0.0, layout.position(layout.count - 1), tube)
+  bore.barrel = Tube(0.0, layout.position(layout.count - 1), tube)
+  bore
 }
 
 // A finger whose reading isn't finite goes on as it was.

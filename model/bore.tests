@@ -7,8 +7,7 @@ fn layout_of(lengths: [F64]) -> Layout {
 }
 
 fn bore_of(lengths: [F64], covers: [F32]) -> Bore {
-  var bore = Bore(), readings = [F32(1.0); max_holes]
-  bore.rebuild(layout_of(lengths))
+  var bore = Bore.of(layout_of(lengths)), readings = [F32(1.0); max_holes]
   readings[..covers.size].copy_from(covers)
   bore.aim_fingers(readings)
   for _ in 0..500 { bore.move_fingers(0.1) }

@@ -72,7 +72,7 @@ pub type Instrument {
   output: Output,
 }
 
-// Makes an instrument with no bore to speak of, for `rebuild` to fill in.
+// Makes an instrument with no bore to speak of, for a voice that isn't set up.
 pub fn Instrument.new() -> Instrument {
   Instrument {
     steps_per_sample: 0,
@@ -86,23 +86,25 @@ pub fn Instrument.new() -> Instrument {
   }
 }
 
-// Makes this an instrument of the given layout, at rest. It works in place to spare the stack.
-pub fn Instrument.rebuild(edit self, layout: Layout, rate: SampleRate) {
+// Makes an instrument of the given layout, at rest.
+pub fn Instrument.of(layout: Layout, rate: SampleRate) -> Instrument {
   require layout.count > 0
-
-  prove 0.0001 <= 1.0 / (glide_time * F64(rate)) <= 0.1
-  @steps_per_sample = steps_per_sample(rate)
-  @pace = 1.0 / (glide_time * F64(rate))
-  @breath = Glide(0.0)
-  @lip = Glide(0.5)
-  @turbulence = Turbulence {}
-  @valve = Valve()
-  @bore.rebuild(layout)
 
   // A larger instrument has larger openings, which radiate lower sounds.
   middle_length = (layout.vents[0].length * layout.vents[layout.count - 1].length).sqrt()
   middle_hz = step_rate(rate) / (2.0 * middle_length)
-  @output = Output(radiation_hz: 1.5 * middle_hz, F64(rate), step_rate(rate))
+
+  prove 0.0001 <= 1.0 / (glide_time * F64(rate)) <= 0.1
+  Instrument {
+    steps_per_sample: steps_per_sample(rate),
+    pace: 1.0 / (glide_time * F64(rate)),
+    breath: Glide(0.0),
+    lip: Glide(0.5),
+    turbulence: Turbulence {},
+    valve: Valve(),
+    bore: Bore.of(layout),
+    output: Output(radiation_hz: 1.5 * middle_hz, F64(rate), step_rate(rate)),
+  }
 }
 
 // A broken breath sensor counts as no breath, so that it can't leave a note sounding.

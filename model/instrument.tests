@@ -5,13 +5,12 @@ const rate = 48_000
 
 // Returns an untuned instrument with one hole, for A3 and B3.
 fn two_notes() -> Instrument {
-  var layout = Layout(), instrument = Instrument()
+  var layout = Layout()
   for note, hz in [220.0, 246.94] {
     expect layout.add(Vent { note, length: ideal_length(hz, rate) })
   }
 
-  instrument.rebuild(layout, rate)
-  instrument
+  Instrument.of(layout, rate)
 }
 
 data Heard { hz: F64?, peak: F32 }

@@ -19,8 +19,6 @@ pub type Ring { waves: [F64; ring_size], head: Slot }
 
 pub fn Ring.new() -> Ring { Ring { waves: [0.0; ring_size], head: 0 } }
 
-pub fn Ring.clear(edit self) { @waves.fill(0.0) }
-
 pub inline fn Ring.advance(edit self) { @head = (@head - 1) & (ring_size - 1) }
 
 inline fn Ring.index(self, slot: Int) -> Slot {

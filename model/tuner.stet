@@ -82,7 +82,7 @@ pub fn tune(edit instrument: Instrument, scale: [F64], rate: SampleRate) -> [Not
 
     layout = tuner.lay_out()
     if tuner.audition(edit instrument, layout) {
-      if layout.count > 0 { instrument.rebuild(layout, rate) }
+      if layout.count > 0 { instrument = Instrument.of(layout, rate) }
       break
     }
   }
@@ -154,7 +154,7 @@ fn Tuner.hear(
   claim if result is some(heard) { heard.cents.abs() <= limit }
 
   note = layout.vents[at].note
-  instrument.rebuild(layout, @rate)
+  instrument = Instrument.of(layout, @rate)
   hz = listen(edit instrument, note, @scale[note], @rate) else {
     @notes[note] = :unreachable(:no_tone)
     return none

@@ -7,6 +7,10 @@
 #include <stdlib.h>
 #include <string.h>
 
+// Firmware has little stack, so setup has to build its instruments inside the voice.
+_Static_assert(reed_stet_own_stack < 8192, "a call needs too much stack");
+_Static_assert(sizeof(reed_Voice) <= 42000, "a voice is larger than README.md says");
+
 typedef struct { const char *name; int rate, count; double lowest_hz, semitones[12]; } Scale;
 
 // The steps between a scale's notes repeat, up to the first 0.

@@ -33,12 +33,21 @@ export fn Voice.set_up(edit self, sample_rate: Int, scale: [F64]) -> Tuning fail
     and every at in 1..scale.size { scale[at - 1] < scale[at] }
 
   claim succeeds == is_usable
+
+  // Each note is in tune on the instrument that's left in the voice, or is named as unreachable.
   claim if succeeds {
-    every note in result.notes { is_honest(note) }
+    every at in 0..scale.size {
+      is_honest(result.notes[at], @instrument, at, scale[at], sample_rate)
+    }
   }
 
   claim if succeeds {
-    every at in 0..scale.size { result.notes[at] is not :not_in_scale }
+    every at in scale.size..64 { result.notes[at] is :not_in_scale }
+  }
+
+  claim if succeeds {
+    result.unreachable_count == result.notes.count(note => note is :unreachable(_))
+      and @is_playable == result.notes.any(note => note is :in_tune(_))
   }
 
   claim if fails { identical(self, old self) }

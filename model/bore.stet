@@ -36,6 +36,9 @@ pub data Vent { note: NoteIndex, length: Length }
 // The plan of a bore, from its open end up to the reed.
 pub type Layout { pub readonly vents: [Vent; max_notes], pub readonly count: VentCount }
   claim every i in 1..@count { has_room(@vents[i - 1], @vents[i]) }
+  claim every i in 0..@count {
+    every j in i + 1..@count { @vents[i].note < @vents[j].note }
+  }
 
 fn has_room(lower: Vent, upper: Vent) -> Bool {
   lower.note < upper.note and lower.length - upper.length >= min_spacing

@@ -37,6 +37,11 @@ pub data Controls {
 // Returns the readings that play a note of the scale at half breath, with a neutral lip. Those are
 // what the note is tuned for.
 pub fn Controls.for_note(note: NoteIndex) -> Controls {
+  claim result.breath == 0.5 and result.lip == 0.5
+  claim every hole, cover in result.covers {
+    cover == if hole < note { 0.0 } else { 1.0 }
+  }
+
   var covers = [F32(1.0); max_holes]
   covers[..note].fill(0.0)
   Controls { breath: 0.5, lip: 0.5, covers }

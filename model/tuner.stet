@@ -41,29 +41,71 @@ pub type Note = not_in_scale | in_tune(Placed) | unreachable(Reason)
 // The tuner's work so far. A note is in the layout unless it has been given up as unreachable.
 type Tuner { scale: [F64], rate: SampleRate, lengths: [F64; max_notes], notes: [Note; max_notes] }
   where scale.size <= max_notes
-  claim every note in @notes { is_honest(note) }
+  claim every note in @scale.size..max_notes { @notes[note] is :not_in_scale }
 
-// A note is only called in tune if what was heard is within 2 cents.
-pub spec fn is_honest(note: Note) -> Bool {
-  if note is :in_tune(heard) { heard.cents.abs() <= 2.0 } else { true }
+// A report gives the pitch that an instrument sounds for a note's fingering, and how far that is
+// from the pitch that was wanted.
+pub spec fn is_true_report(
+  report: Placed,
+  instrument: Instrument,
+  note: NoteIndex,
+  wanted_hz: F64,
+  rate: SampleRate,
+) -> Bool {
+  pitch_of(instrument, note, wanted_hz, rate) == report.hz
+    and report.cents == 1200.0 * (report.hz / wanted_hz).log2()
 }
 
-spec fn Tuner.has_verdict(self, note: Int) -> Bool { @notes[note] is not :not_in_scale }
+// The note is reported as unreachable, or else the instrument plays it within 2 cents, as reported.
+pub spec fn is_honest(
+  verdict: Note,
+  instrument: Instrument,
+  note: NoteIndex,
+  wanted_hz: F64,
+  rate: SampleRate,
+) -> Bool {
+  match verdict {
+    :in_tune(report) =>
+      is_true_report(report, instrument, note, wanted_hz, rate) and report.cents.abs() <= 2.0
+    :unreachable(_) => true
+    :not_in_scale => false
+  }
+}
+
+// What `listen` would hear. Only claims call this, since the copy is too large for firmware's
+// stack.
+fn pitch_of(instrument: Instrument, note: NoteIndex, expected_hz: F64, rate: SampleRate) -> F64? {
+  var played = copy instrument
+  listen(edit played, note, expected_hz, rate)
+}
+
+spec fn Tuner.is_given_up(self, note: Int) -> Bool { @notes[note] is :unreachable(_) }
+
+spec fn Tuner.notes_left(self) -> Int { @notes.count(note => note is not :unreachable(_)) }
 
 spec fn has_vent(layout: Layout, note: Int) -> Bool {
   any at in 0..layout.count { layout.vents[at].note == note }
 }
 
-spec fn Tuner.is_for_scale(self, layout: Layout) -> Bool {
-  every at in 0..layout.count { layout.vents[at].note < @scale.size }
+// The layout has a vent for each note that hasn't been given up, and for no other.
+spec fn Tuner.is_laid_out(self, layout: Layout) -> Bool {
+  (every at in 0..layout.count {
+    layout.vents[at].note < @scale.size and not @is_given_up(layout.vents[at].note)
+  }) and every note in 0..@scale.size { @is_given_up(note) or has_vent(layout, note) }
+}
+
+spec fn Tuner.is_honest_on(self, layout: Layout, note: NoteIndex) -> Bool {
+  layout.count > 0
+    and note < @scale.size
+    and is_honest(@notes[note], Instrument.of(layout, @rate), note, @scale[note], @rate)
 }
 
 // Builds the instrument for a scale, and returns what became of each note. The instrument is only
 // playable if some note is in tune.
 pub fn tune(edit instrument: Instrument, scale: [F64], rate: SampleRate) -> [Note; max_notes] {
   require scale.size <= max_notes
-  claim every note in result { is_honest(note) }
-  claim every note in 0..scale.size { result[note] is not :not_in_scale }
+  claim every note in 0..scale.size { is_honest(result[note], instrument, note, scale[note], rate) }
+  claim every note in scale.size..max_notes { result[note] is :not_in_scale }
 
   var tuner = Tuner { scale, rate, lengths: [0.0; max_notes], notes: [:not_in_scale; max_notes] }
   for note, hz in scale {
@@ -75,25 +117,22 @@ pub fn tune(edit instrument: Instrument, scale: [F64], rate: SampleRate) -> [Not
     if tuner.move_holes(edit instrument) <= last_round_cents { break }
   }
 
-  // Giving up a note changes the bore a little, so the others then have to be heard again. That
-  // can happen once for each note at most.
-  for pass in 0..scale.size + 1 {
-    invariant pass == 0 or every note in 0..scale.size { tuner.has_verdict(note) }
+  // Giving up a note changes the bore a little, so the others then have to be heard again.
+  loop {
+    decreases tuner.notes_left()
 
     layout = tuner.lay_out()
     if tuner.audition(edit instrument, layout) {
       if layout.count > 0 { instrument = Instrument.of(layout, rate) }
-      break
+      return tuner.notes
     }
   }
-
-  tuner.notes
 }
 
 // Gives each note its vent, from the lowest up, and gives up those that don't fit.
 fn Tuner.lay_out(edit self) -> Layout {
-  claim @is_for_scale(result)
-  claim every note in 0..@scale.size { @has_verdict(note) or has_vent(result, note) }
+  claim @is_laid_out(result)
+  claim @notes_left() <= (old self).notes_left()
 
   var layout = Layout()
   for note in 0..@scale.size {
@@ -126,13 +165,20 @@ fn Tuner.move_holes(edit self, edit instrument: Instrument) -> F64 {
 
 // Records how each note of a layout sounds. Returns false if any had to be given up.
 fn Tuner.audition(edit self, edit instrument: Instrument, layout: Layout) -> Bool {
-  proved require @is_for_scale(layout)
-  claim every note in 0..max_notes {
-    if (old self).has_verdict(note) or has_vent(layout, note) { @has_verdict(note) }
-  }
+  proved require @is_laid_out(layout)
+  claim result or @notes_left() < (old self).notes_left()
+  claim every note in 0..@scale.size { @is_given_up(note) or @is_honest_on(layout, note) }
 
   var has_passed = true
   for at in 0..layout.count {
+    invariant @notes_left() + (if has_passed { 0 } else { 1 }) <= (old self).notes_left()
+    invariant every later in at..layout.count { not @is_given_up(layout.vents[later].note) }
+    invariant every note in 0..@scale.size {
+      if (old self).is_given_up(note) { @is_given_up(note) }
+    }
+
+    invariant every done in 0..at { @is_honest_on(layout, layout.vents[done].note) }
+
     match @hear(edit instrument, layout, at, tolerance_cents) {
       some(heard) => @notes[layout.vents[at].note] = :in_tune(heard)
       none => has_passed = false
@@ -151,7 +197,24 @@ fn Tuner.hear(
   limit: F64,
 ) -> Placed? {
   require at < layout.count, layout.vents[at].note < @scale.size
-  claim if result is some(heard) { heard.cents.abs() <= limit }
+  spec vent = layout.vents[at]
+  claim every note in 0..max_notes {
+    if note == vent.note and result is none {
+      @is_given_up(note)
+    } else {
+      identical(@notes[note], old @notes[note])
+    }
+  }
+
+  claim if result is none and not (old self).is_given_up(vent.note) {
+    @notes_left() < (old self).notes_left()
+  }
+
+  claim if result is not none { identical(@notes, old @notes) }
+  claim if result is some(heard) {
+    is_true_report(heard, Instrument.of(layout, @rate), vent.note, @scale[vent.note], @rate)
+      and heard.cents.abs() <= limit
+  }
 
   note = layout.vents[at].note
   instrument = Instrument.of(layout, @rate)

@@ -269,6 +269,8 @@ static int check_report(void) {
     double cents = cents_above(pitches[note]);
     EXPECT(report.kind == reed_Note_in_tune && fabs(cents) <= 2 && fabs(cents - report.in_tune.cents) < 1,
            "%.2f Hz at %d is %.2f cents off", pitches[note], scale->rate, cents);
+    EXPECT(fabs(1200 * log2(report.in_tune.hz / pitches[note]) - report.in_tune.cents) < 1e-9,
+           "%.2f Hz is reported as %.2f", pitches[note], report.in_tune.hz);
   }
 
   EXPECT(tuning.ok.unreachable_count == unreachable, "the count is wrong");

@@ -71,6 +71,17 @@ export fn Voice.set_up(edit self, sample_rate: Int, scale: [F64]) -> Tuning fail
 export fn Voice.render(edit self, controls: Controls, edit block: [F32]) {
   // The limit is spelled out, so that raising `ceiling` breaks the proof.
   claim every sample in block { -0.75 <= sample <= 0.75 }
+
+  // The firmware gets the very samples that setup would hear, wherever the block ends.
+  spec aimed = (old @instrument).aimed_at(controls)
+  claim @is_playable == old @is_playable
+  claim if @is_playable {
+    identical(@instrument, aimed.after(block.size))
+      and every at, sample in block { sample == aimed.after(at).played().sample }
+  } else {
+    every sample in block { sample == 0.0 }
+  }
+
   claim never allocates
   claim terminates
 
@@ -80,5 +91,10 @@ export fn Voice.render(edit self, controls: Controls, edit block: [F32]) {
   }
 
   @instrument.aim(controls)
-  for edit sample in block { sample = @instrument.next_sample() }
+  for at, edit sample in block {
+    invariant identical(@instrument, aimed.after(at))
+    invariant every done in 0..at { block[done] == aimed.after(done).played().sample }
+
+    sample = @instrument.next_sample()
+  }
 }

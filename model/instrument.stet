@@ -137,3 +137,26 @@ pub fn Instrument.next_sample(edit self) -> F32 {
 
   @output.sample()
 }
+
+// The rest says what `aim` and `next_sample` do as values, for claims to name.
+
+pub data Played { instrument: Instrument, sample: F32 }
+
+pub fn Instrument.aimed_at(self, controls: Controls) -> Instrument {
+  var instrument = copy self
+  instrument.aim(controls)
+  instrument
+}
+
+pub fn Instrument.played(self) -> Played {
+  claim never panics
+  claim terminates
+
+  var instrument = copy self
+  sample = instrument.next_sample()
+  Played { instrument, sample }
+}
+
+pub spec fn Instrument.after(self, samples: Int) -> Instrument {
+  if samples <= 0 { self } else { @after(samples - 1).played().instrument }
+}

@@ -18,7 +18,18 @@ const open_drag = 0.03
 const finger_drag = 0.15
 
 // How a hole scatters waves at one position of the finger.
-data Junction { coupling: F64, share: F64, retention: F64 }
+type Junction { coupling: F64, share: F64, retention: F64 }
+  claim 0.0 <= @coupling <= 4.0 and 0.1 <= @share <= 1.0 and 0.0 <= @retention <= 1.0
+  // The three branches share one pressure, and their flows add up.
+  claim (@share * (2.0 + @coupling * @coupling) - 2.0).abs() <= 1e-12
+
+fn Junction.new(admittance: F64, retention: F64) -> Junction {
+  proved require 0.0 <= admittance <= 14.0 and 0.0 <= retention <= 1.0
+
+  coupling = admittance.sqrt()
+  prove (coupling * coupling - admittance).abs() <= 1e-13
+  Junction { coupling, share: 2.0 / (2.0 + admittance), retention }
+}
 
 pub type Hole {
   finger: Glide,
@@ -28,12 +39,17 @@ pub type Hole {
   junction: Junction,
   air: F64,
 }
+  claim 0.0 <= @open_admittance <= 13.0 and 0.0 <= @leverage <= 1e5
+  claim 0.0 <= @radians_per_step <= 2.0
 
 pub fn Hole.unused() -> Hole { Hole(position: 1.0, length: 2.0, length_below: 3.0) }
 
 // Makes a covered hole at `position`. It's sized so that opening it shortens the bore's sounding
 // length from `length_below` to `length`.
 pub fn Hole.new(position: F64, length: F64, length_below: F64) -> Hole {
+  proved require 1.0 <= position and 0.079 <= length - position
+  proved require 2.0 <= length and 1.0 <= length_below - length and length_below <= 3800.0
+
   // The hole and the bore beyond it are two masses of air in parallel.
   beyond = length_below - position
   open_admittance = 1.0 / (length - position) - 1.0 / beyond
@@ -56,6 +72,8 @@ pub fn Hole.aim(edit self, cover: Level) {
 }
 
 pub inline fn Hole.move_finger(edit self, pace: Pace) {
+  claim identical(@air, old @air)
+
   if not @finger.is_moving() { return }
   @finger.advance(pace)
   @fit_junction()
@@ -66,21 +84,27 @@ inline fn Hole.fit_junction(edit self) {
   cover = @finger.level
   admittance = @open_admittance * (1.0 - cover) / (1.0 + cover * @leverage) + sealed_admittance
 
-  @junction = Junction {
-    coupling: admittance.sqrt(),
-    share: 2.0 / (2.0 + admittance),
-    retention: 1.0 - @radians_per_step * (open_drag + finger_drag * cover),
-  }
+  @junction =
+    Junction(admittance, retention: 1.0 - @radians_per_step * (open_drag + finger_drag * cover))
 }
 
 // The waves that leave a hole along the bore, and the flow that leaves through it.
 pub data Scattered { to_bell: F64, to_reed: F64, outflow: F64 }
 
+spec fn energy(a: F64, b: F64, c: F64) -> F64 { a * a + b * b + c * c }
+
 // `air` is scaled so that its square is the energy that it holds. Energy is then conserved whatever
 // the coupling, so no movement of a finger can pump the bore up.
 pub inline fn Hole.scatter(edit self, from_reed: F64, from_bell: F64) -> Scattered {
+  spec is_in_range =
+    from_reed.abs() <= 10.0 and from_bell.abs() <= 10.0 and (old @air).abs() <= 100.0
+  claim if is_in_range {
+    energy(result.to_bell, result.to_reed, @air) <= energy(from_reed, from_bell, old @air) + 1e-5
+  }
+
   Junction { coupling, share, retention } = @junction
   pressure = share * from_reed + share * (from_bell + coupling * @air)
+  proof if is_in_range { adds_no_energy(@junction, from_reed, from_bell, @air) }
   @air = retention * (@air - coupling * pressure)
 
   Scattered {
@@ -88,4 +112,22 @@ pub inline fn Hole.scatter(edit self, from_reed: F64, from_bell: F64) -> Scatter
     to_reed: pressure - from_reed,
     outflow: 2.0 * (from_reed + from_bell - pressure),
   }
+}
+
+proof fn adds_no_energy(junction: Junction, a: F64, b: F64, air: F64) {
+  require a.abs() <= 10.0, b.abs() <= 10.0, air.abs() <= 100.0
+
+  spec c = junction.coupling
+  spec pressure = junction.share * a + junction.share * (b + c * air)
+  spec moved = air - c * pressure
+  claim energy(pressure - b, pressure - a, junction.retention * moved) <= energy(a, b, air) + 1e-5
+
+  // The energy that's gained is the pressure times this, which is zero but for rounding.
+  spec imbalance = pressure * (2.0 + c * c) - 2.0 * (a + b + c * air)
+  prove pressure.abs() <= 500.0
+  prove imbalance.abs() <= 1e-9
+  prove (pressure * imbalance).abs() <= 6e-7
+  prove energy(pressure - b, pressure - a, moved) <= energy(a, b, air) + 1e-6
+  prove moved.abs() <= 3000.0
+  prove (junction.retention * moved) * (junction.retention * moved) <= moved * moved + 1e-7
 }

@@ -72,9 +72,11 @@ pub spec fn is_honest(
   }
 }
 
-// What `listen` would hear. Only claims call this, since the copy is too large for firmware's
-// stack.
+// What `listen` would hear. Only claims call this, as the copy is too large for a small stack.
 fn pitch_of(instrument: Instrument, note: NoteIndex, expected_hz: F64, rate: SampleRate) -> F64? {
+  claim never panics
+  claim terminates
+
   var played = copy instrument
   listen(edit played, note, expected_hz, rate)
 }

@@ -97,14 +97,21 @@ pub fn Bore.of(layout: Layout) -> Bore {
   bore
 }
 
+// Where a finger is now, and not where its sensor says that it's going.
+pub spec fn Bore.cover(self, at: Int) -> F64 { @sections[at].hole.finger.level }
+
 // A finger whose reading isn't finite goes on as it was.
 pub fn Bore.aim_fingers(edit self, covers: [F32; max_holes]) {
+  claim every at in 0..max_holes { @cover(at) == (old self).cover(at) }
+
   for edit section in @sections[..@section_count] {
     if level_of(covers[section.sensor]) is some(cover) { section.hole.aim(cover) }
   }
 }
 
 pub inline fn Bore.move_fingers(edit self, pace: Pace) {
+  claim every at in 0..max_holes { (@cover(at) - (old self).cover(at)).abs() <= pace * 1.001 }
+
   for edit section in @sections[..@section_count] { section.hole.move_finger(pace) }
 }
 
@@ -120,6 +127,8 @@ pub inline fn Bore.receive(edit self) -> F64 { round_trip_gain * @barrel.receive
 
 // Ends a step by sending the reed's wave down the bore. Returns the flow out of all the openings.
 pub inline fn Bore.send(edit self, from_reed: F64) -> F64 {
+  claim every at in 0..max_holes { @cover(at) == (old self).cover(at) }
+
   var wave = from_reed, outflow = 0.0, upstream = @barrel
   for at in reverse 0..@section_count {
     edit section = @sections[at]

@@ -13,13 +13,15 @@ const close_enough = 1e-6
 pub fn level_of(reading: F32) -> Level? {
   claim (result is none) == not reading.is_finite()
   claim if 0.0 <= reading <= 1.0 { result == F64(reading) }
+  claim if reading.is_finite() and reading < 0.0 { result == 0.0 }
+  claim if reading.is_finite() and reading > 1.0 { result == 1.0 }
 
   if not reading.is_finite() { return none }
   F64(reading).clamp(0.0, 1.0)
 }
 
 // Follows a target through two lags in a row, so that even its speed never jumps.
-pub type Glide { target: Level, lead: Level, pub readonly level: Level }
+pub type Glide { pub readonly target: Level, lead: Level, pub readonly level: Level }
 
 pub fn Glide.new(level: Level) -> Glide { Glide { target: level, lead: level, level } }
 

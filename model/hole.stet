@@ -32,7 +32,7 @@ fn Junction.new(admittance: F64, retention: F64) -> Junction {
 }
 
 pub type Hole {
-  finger: Glide,
+  pub readonly finger: Glide,
   open_admittance: F64,
   leverage: F64,
   radians_per_step: F64,
@@ -68,11 +68,17 @@ pub fn Hole.new(position: F64, length: F64, length_below: F64) -> Hole {
 }
 
 pub fn Hole.aim(edit self, cover: Level) {
+  claim if cover >= 0.951 { @finger.target == 1.0 }
+  claim if cover <= 0.05 { @finger.target == 0.0 }
+  claim @finger.level == old @finger.level
+  claim identical(self, Hole { ..old self, finger: @finger })
+
   @finger.aim(((cover - sensor_margin) / (1.0 - 2.0 * sensor_margin)).clamp(0.0, 1.0))
 }
 
 pub inline fn Hole.move_finger(edit self, pace: Pace) {
   claim identical(@air, old @air)
+  claim (@finger.level - old @finger.level).abs() <= pace * 1.001
 
   if not @finger.is_moving() { return }
   @finger.advance(pace)

@@ -95,6 +95,9 @@ pub fn Instrument.new() -> Instrument {
 pub fn Instrument.of(layout: Layout, rate: SampleRate) -> Instrument {
   require layout.count > 0
 
+  // At this pace, a control needs nearly 4 ms to cross its range.
+  claim result.pace * F64(rate) <= 251.0
+
   // A larger instrument has larger openings, which radiate lower sounds.
   middle_length = (layout.vents[0].length * layout.vents[layout.count - 1].length).sqrt()
   middle_hz = step_rate(rate) / (2.0 * middle_length)
@@ -112,8 +115,20 @@ pub fn Instrument.of(layout: Layout, rate: SampleRate) -> Instrument {
   }
 }
 
+// The breath, the lip and every finger are within `reach` of where they were before.
+pub spec fn Instrument.has_glided(self, before: Instrument, reach: F64) -> Bool {
+  @pace == before.pace
+    and (@breath.level - before.breath.level).abs() <= reach
+    and (@lip.level - before.lip.level).abs() <= reach
+    and every at in 0..max_holes { (@bore.cover(at) - before.bore.cover(at)).abs() <= reach }
+}
+
 // A broken breath sensor counts as no breath, so that it can't leave a note sounding.
 pub fn Instrument.aim(edit self, controls: Controls) {
+  claim if not (controls.breath.is_finite() and controls.breath > 0.0) { @breath.target == 0.0 }
+  claim if not controls.lip.is_finite() { identical(@lip, old @lip) }
+  claim @has_glided(old self, 0.0)
+
   @breath.aim(level_of(controls.breath) else 0.0)
   if level_of(controls.lip) is some(lip) { @lip.aim(lip) }
   @bore.aim_fingers(controls.covers)
@@ -121,6 +136,7 @@ pub fn Instrument.aim(edit self, controls: Controls) {
 
 pub fn Instrument.next_sample(edit self) -> F32 {
   claim -0.75 <= result <= 0.75
+  claim @has_glided(old self, @pace * 1.001)
 
   @breath.advance(@pace)
   @lip.advance(@pace)

@@ -1,120 +1,10 @@
-// Plays the built library as firmware would, and checks NOTES.md's rules from the sound alone. It
-// measures pitch by matching the waveform with itself, which isn't how the library's tuner does.
+// Plays the built library as firmware would, and checks NOTES.md's rules from the sound alone.
 
-#include "reed.h"
-#include <math.h>
-#include <stdio.h>
-#include <stdlib.h>
-#include <string.h>
+#include "studio.h"
 
 // Firmware has little stack, so setup has to build its instruments inside the voice.
 _Static_assert(reed_stet_own_stack < 8192, "a call needs too much stack");
 _Static_assert(sizeof(reed_Voice) <= 42000, "a voice is larger than README.md says");
-
-typedef struct { const char *name; int rate, count; double lowest_hz, semitones[12]; } Scale;
-
-// The steps between a scale's notes repeat, up to the first 0.
-static const Scale scales[] = {
-  {"major", 44100, 8, 261.63, {2, 2, 1, 2, 2, 2, 1}},
-  {"two chromatic octaves", 48000, 25, 146.83, {1}},
-  {"bass pentatonic", 16000, 6, 32.70, {3, 2, 2, 3, 2}},
-  {"piccolo", 192000, 8, 1174.66, {2, 1, 2, 2, 1, 2, 2}},
-  {"quarter tones", 8000, 9, 392.00, {1.5, 0.5, 2, 1.5}},
-  {"wide leaps", 22050, 6, 110.00, {12, 1, 6, 5, 12}},
-};
-
-static const Scale *scale;
-static double pitches[reed_max_notes];
-static reed_Voice at_rest, voice;
-static int failures;
-
-// What was played last.
-static float sound[1 << 20];
-static int sound_size;
-
-#define EXPECT(condition, ...) \
-  do { \
-    if (condition) break; \
-    failures++; \
-    printf("%s, line %d: ", scale->name, __LINE__); \
-    printf(__VA_ARGS__); \
-    putchar('\n'); \
-  } while (0)
-
-// Adds to the recording.
-static void play_on(reed_Controls controls, double seconds) {
-  int end = sound_size + (int)ceil(seconds * scale->rate);
-  if (end > (int)(sizeof sound / sizeof *sound)) abort();
-  while (sound_size < end) {
-    size_t size = end - sound_size < 64 ? end - sound_size : 64;
-    reed_Voice_render(&voice, &controls, (reed_MutableF32Slice){sound + sound_size, size});
-    sound_size += size;
-  }
-}
-
-// Starts a new recording.
-static void play(reed_Controls controls, double seconds) {
-  sound_size = 0;
-  play_on(controls, seconds);
-}
-
-static reed_Controls fingering(int note, float breath) {
-  reed_Controls controls = {.breath = breath, .lip = 0.5};
-  for (int hole = note; hole < reed_max_holes; hole++) controls.covers.data[hole] = 1;
-  return controls;
-}
-
-// Gives a note time to settle, and then records a stretch of it.
-static void hold(reed_Controls controls, double hz) {
-  play(controls, 0.1 + 40 / hz);
-  play(controls, 0.03 + 14 / hz);
-}
-
-static double peak(void) {
-  double most = 0;
-  for (int i = 0; i < sound_size; i++) {
-    if (isnan(sound[i])) return INFINITY;
-    most = fmax(most, fabs(sound[i]));
-  }
-  return most;
-}
-
-// Returns how unlike itself the sound is after a lag, which is about 1 for noise and 0 for a period.
-static double mismatch(int lag) {
-  double difference = 0, energy = 0;
-  for (int i = 0; i < sound_size / 4; i += 1 + sound_size / 8000) {
-    double a = sound[i], b = sound[i + lag];
-    difference += (a - b) * (a - b);
-    energy += a * a + b * b;
-  }
-  return difference / energy;
-}
-
-// Returns how far the sound is above `hz`, or NaN if it isn't a tone within a few semitones of that.
-static double cents_above(double hz) {
-  double period = scale->rate / hz;
-
-  // A squeak on a harmonic would repeat at this period too, so rule that out.
-  for (int harmonic = 2; harmonic <= 7; harmonic++)
-    if (period / harmonic > 3 && !(mismatch((int)lround(period / harmonic)) > 0.3)) return NAN;
-
-  // Each pass matches more periods at once, and so needs to search less widely.
-  for (int periods = 1; 1.25 * periods * period < 0.75 * sound_size - 3; periods *= 2) {
-    int best = (int)lround(periods * period), reach = 1 + (int)(period / (periods == 1 ? 6 : 200));
-    double middle = INFINITY;
-    for (int lag = best - reach, last = best + reach; lag <= last; lag++) {
-      double here = mismatch(lag);
-      if (here < middle) middle = here, best = lag;
-    }
-
-    // The best match lies between two samples, at the foot of a parabola.
-    double before = mismatch(best - 1), after = mismatch(best + 1);
-    double shift = (before - after) / (2 * (before - 2 * middle + after));
-    if (!(middle - shift * (before - after) / 4 < 0.2)) return NAN;
-    period = (best + shift) / periods;
-  }
-  return 1200 * log2(scale->rate / period / hz);
-}
 
 static void check_tuning_and_swell(int note) {
   static const float breaths[] = {0.2, 0.3, 0.5, 0.7, 1};
@@ -164,13 +54,6 @@ static void check_dying_away(int note) {
   EXPECT(peak() == 0, "note %d never falls silent: %g", note, peak());
 }
 
-// Returns the size of the sound's sharpest corner. A click is a far sharper one than a tone has.
-static double sharpness(void) {
-  double most = 0;
-  for (int i = 2; i < sound_size; i++) most = fmax(most, fabs(sound[i] - 2.0 * sound[i - 1] + sound[i - 2]));
-  return most;
-}
-
 // Slurs from every note to every other, with all the fingers jumping at once.
 static void check_slurs(float breath) {
   static reed_Voice sounding[reed_max_notes];
@@ -198,12 +81,6 @@ static void check_slurs(float breath) {
       EXPECT(fabs(cents) <= (breath == 0.5 ? 2 : 10), "%d to %d lands %.2f cents off", from, to, cents);
     }
   }
-}
-
-static double random_share(void) {
-  static uint64_t state = 1;
-  state = state * 6364136223846793005u + 1442695040888963407u;
-  return (state >> 11) / 0x1p53;
 }
 
 static float wild_reading(void) {
@@ -248,35 +125,6 @@ static void check_wild_readings(void) {
   EXPECT(fabs(cents_above(pitches[0])) <= 2, "the voice doesn't recover");
 }
 
-// Sets up a scale that may be partly out of reach, and checks the report against the sound. Returns
-// how many notes were out of reach.
-static int check_report(void) {
-  reed_Voice_new(&at_rest);
-  reed_TuningOrProblem tuning =
-    reed_Voice_set_up(&at_rest, scale->rate, (reed_F64Slice){pitches, scale->count});
-  if (tuning.kind != reed_TuningOrProblem_ok) abort();
-
-  int unreachable = 0;
-  for (int note = 0; note < scale->count; note++) {
-    reed_Note report = tuning.ok.notes.data[note];
-    if (report.kind == reed_Note_unreachable) {
-      unreachable++;
-      continue;
-    }
-
-    voice = at_rest;
-    hold(fingering(note, 0.5), pitches[note]);
-    double cents = cents_above(pitches[note]);
-    EXPECT(report.kind == reed_Note_in_tune && fabs(cents) <= 2 && fabs(cents - report.in_tune.cents) < 1,
-           "%.2f Hz at %d is %.2f cents off", pitches[note], scale->rate, cents);
-    EXPECT(fabs(1200 * log2(report.in_tune.hz / pitches[note]) - report.in_tune.cents) < 1e-9,
-           "%.2f Hz is reported as %.2f", pitches[note], report.in_tune.hz);
-  }
-
-  EXPECT(tuning.ok.unreachable_count == unreachable, "the count is wrong");
-  return unreachable;
-}
-
 static void check_random_scales(void) {
   static Scale drawn = {.name = "random"};
   scale = &drawn;
@@ -292,17 +140,6 @@ static void check_random_scales(void) {
   }
 
   EXPECT(0 < unreachable && unreachable < notes / 3, "%d of %d are out of reach", unreachable, notes);
-}
-
-static void use_scale(const Scale *chosen) {
-  scale = chosen;
-  pitches[0] = scale->lowest_hz;
-  for (int note = 1, step = 0; note < scale->count; note++, step++) {
-    if (scale->semitones[step] == 0) step = 0;
-    pitches[note] = pitches[note - 1] * exp2(scale->semitones[step] / 12);
-  }
-
-  EXPECT(check_report() == 0, "some notes are out of reach");
 }
 
 static void check_rules(void) {

@@ -17,6 +17,7 @@
 - A reading below 0 or above 1 counts as 0 or 1. So a breath sensor that's stuck high plays as loudly as the hardest breath.
 - A breath that's NaN or infinite counts as no breath. For the lip or a hole, such a reading keeps the last good one.
 - A hole is sealed from a cover of 0.95, and fully open up to 0.05.
+- The air in the bore is only stilled as the breath falls under 0.05. If the sensor rests higher than that, putting fingers down in a rest can thump softly.
 - The controls take about 15 ms to follow a jump in their readings. The size of a block doesn't affect the sound.
 - The lip bends the top note by about 35 cents each way, and lower notes by less.
 - An unreachable note gets no hole, and the other notes keep their fingerings. Its own fingering sounds the nearest reachable note below, or the lowest if there's none below.

@@ -23,6 +23,12 @@ const hole_place = 0.98
 // The share of a wave that's left after a round trip, even at the lowest frequencies.
 const round_trip_gain = 0.96
 
+// Nothing in a tube slows a steady flow, so the breath's would coast on between two openings for
+// seconds, and thump when a finger stopped it. So the tubes below the top hole are damped as the
+// breath falls from `faint_breath` to nothing, by up to this share over the bore's whole length.
+const resting_loss = 0.25
+const faint_breath = 0.05
+
 // How much the lip's whole travel changes the length above the top hole.
 const lip_reach = 0.04
 
@@ -71,6 +77,8 @@ pub type Bore {
   barrel: Tube,                    // This runs from the reed to the top hole.
   sections: [Section; max_holes],  // These go from the open end up.
   section_count: Int,
+  resting_damping: F64 = 0.0,
+  damping: F64 = 0.0,
 } where 0 <= section_count <= max_holes
 
 pub fn Bore.new() -> Bore {
@@ -84,6 +92,7 @@ pub fn Bore.of(layout: Layout) -> Bore {
 
   var bore = Bore(), tube = Tube.unused()
   bore.section_count = layout.count - 1
+  bore.resting_damping = resting_loss / layout.vents[0].length
   for at in 1..layout.count {
     vent = layout.vents[at]
     position = layout.position(at)
@@ -120,6 +129,15 @@ pub inline fn Bore.fit_lip(edit self, lip: Level) {
   factor = 1.0 + lip_reach * (0.5 - lip)
   prove 0.97 <= factor <= 1.03
   @barrel.stretch(factor)
+}
+
+pub inline fn Bore.fit_breath(edit self, breath: Level) {
+  claim every at in 0..max_holes { @cover(at) == (old self).cover(at) }
+
+  damping = @resting_damping * max(1.0 - breath / faint_breath, 0.0)
+  if damping == @damping { return }
+  @damping = damping
+  for edit section in @sections[..@section_count] { section.tube.damp(damping) }
 }
 
 // Begins a step, and returns the wave that arrives at the reed.

@@ -140,6 +140,7 @@ pub fn Instrument.next_sample(edit self) -> F32 {
 
   @breath.advance(@pace)
   @lip.advance(@pace)
+  @bore.fit_breath(@breath.level)
   @bore.fit_lip(@lip.level)
   @bore.move_fingers(@pace)
 

@@ -31,7 +31,9 @@ pub type Tube {
   first_slot: Slot = 0,
   rest_delay: Delay = 1.0,
   whole_steps: Slot = 1,
-  fraction: F64 = 0.0,
+  // How much is taken of the waves on each side of the delay.
+  newer_share: F64 = 1.0,
+  older_share: F64 = 0.0,
   wall_pace: F64 = 1.0,
   wall_wave: F64 = 0.0,
 }
@@ -59,9 +61,18 @@ pub fn Tube.new(near: F64, far: F64, previous: Tube) -> Tube {
 // Only the last tube in a ring has room to be made longer.
 pub inline fn Tube.stretch(edit self, factor: Stretch) {
   // A wave can't come back in the step that it was sent.
-  delay = max(@rest_delay * factor, 1.0)
+  @tap(max(@rest_delay * factor, 1.0), gain: 1.0)
+}
+
+// Makes a tube that isn't stretched lose this share of a wave for each step of its delay.
+pub inline fn Tube.damp(edit self, damping: F64) {
+  @tap(max(@rest_delay, 1.0), gain: 1.0 - damping * @rest_delay)
+}
+
+inline fn Tube.tap(edit self, delay: F64, gain: F64) {
   @whole_steps = delay.to_int_clamped(1, ring_size - 1)
-  @fraction = delay - F64(@whole_steps)
+  @older_share = gain * (delay - F64(@whole_steps))
+  @newer_share = gain - @older_share
 }
 
 // Sends a wave back toward the reed, from the tube's far end.
@@ -75,7 +86,7 @@ pub inline fn Tube.receive(edit self, ring: Ring) -> F64 {
   older = ring.waves[ring.index(@first_slot + @whole_steps + 1)]
 
   // Unlike a higher order, a straight line between two waves never overshoots them.
-  wave = newer + @fraction * (older - newer)
+  wave = @newer_share * newer + @older_share * older
   @wall_wave += @wall_pace * (wave - @wall_wave)
   @wall_wave
 }

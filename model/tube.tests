@@ -28,3 +28,15 @@ test "a pulse comes out whole, and late by the tube's length" {
   expect arrival.is_near(far - near, 0.001)
   expect leaked.all(wave => wave == 0.0)
 }
+
+test "a damped tube loses its share of a steady wave, until the damping ends" {
+  var ring = Ring(), tube = Tube(94.0, 100.0, Tube.unused())
+  before = tube
+  tube.damp(0.01)
+  ring.waves.fill(1.0)
+  for _ in 0..200 { _ = tube.receive(ring) }
+  expect tube.receive(ring).is_near(1.0 - 0.01 * tube.rest_delay, 1e-9)
+
+  tube.damp(0.0)
+  expect tube == Tube { ..before, wall_wave: tube.wall_wave }
+}

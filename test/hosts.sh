@@ -3,15 +3,19 @@
 set -eu
 
 stet build --lib c reed.stet -o dist/c
-for program in perform listen bench; do
+for program in perform listen fingers bench; do
   cc -O2 -Wall -Wextra -Werror -iquote dist/c "hosts/c/$program.c" dist/c/libreed.a -lm -o "dist/$program"
 done
 
 PERFORM=dist/perform python3 -B hosts/c/perform_test.py
 
-# The two halves run side by side, and both finish before either's failure is reported.
+# The parts run side by side, and all finish before a failure is reported.
 status=0
 dist/listen limits &
+limits=$!
+dist/fingers &
+fingers=$!
 dist/listen rules || status=1
-wait $! || status=1
+wait $limits || status=1
+wait $fingers || status=1
 exit $status

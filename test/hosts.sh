@@ -13,7 +13,7 @@ PERFORM=dist/perform python3 -B hosts/c/perform_test.py
 status=0
 dist/listen limits &
 limits=$!
-dist/fingers &
+dist/fingers 24 &
 fingers=$!
 dist/listen rules || status=1
 wait $limits || status=1

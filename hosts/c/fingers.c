@@ -24,15 +24,190 @@ static void check_fingers_in_a_rest(int note, double seconds) {
          20 * log10(peak() / loud));
 }
 
-static void check_scale(const Scale *chosen) {
+static int random_below(int limit) { return (int)(random_share() * limit); }
+
+static double random_between(double low, double high) { return low + random_share() * (high - low); }
+
+// A stretch of playing, in which the fingers stay between two notes and the breath under a limit.
+typedef struct {
+  int low, high;
+  float most_breath;
+  reed_Controls controls;
+  // The most that a change of readings did to the sound in the next quarter of a millisecond.
+  double jolt;
+} Passage;
+
+// Moves on to new readings, and compares what follows with what would have, had they not changed.
+static void change_to(Passage *passage, reed_Controls controls, double seconds) {
+  static reed_Voice unchanged;
+  float expected[reed_max_sample_rate / 4000];
+  int start = sound_size, size = scale->rate / 4000;
+  unchanged = voice;
+  reed_Voice_render(&unchanged, &passage->controls, (reed_MutableF32Slice){expected, size});
+
+  passage->controls = controls;
+  play_on(controls, seconds);
+  for (int i = 0; i < size && start + i < sound_size; i++)
+    passage->jolt = fmax(passage->jolt, fabs(sound[start + i] - expected[i]));
+}
+
+static void move_finger(Passage *passage, int hole, float cover, double seconds) {
+  reed_Controls controls = passage->controls;
+  controls.covers.data[hole] = cover;
+  change_to(passage, controls, seconds);
+}
+
+typedef enum { roll, chatter, half_hole, cross, breath_jump, lip_jump, all_at_once, gesture_count } Gesture;
+
+static void make_gesture(Passage *passage, Gesture gesture) {
+  reed_Controls next = passage->controls;
+  int low = passage->low, holes = passage->high - low, hole = low + random_below(holes);
+  switch (gesture) {
+  // The fingers go to another note one after another, in any order, over about 40 ms.
+  case roll: {
+    int order[reed_max_holes] = {0};
+    for (int i = 0; i < holes; i++) {
+      int other = random_below(i + 1);
+      order[i] = order[other];
+      order[other] = low + i;
+    }
+    next = fingering(low + random_below(holes + 1), 0);
+    for (int i = 0; i < holes; i++)
+      move_finger(passage, order[i], next.covers.data[order[i]], random_between(0.0003, 0.08 / holes));
+    return;
+  }
+  case chatter:
+    for (int bounce = 4 + random_below(12); bounce > 0; bounce--)
+      move_finger(passage, hole, passage->controls.covers.data[hole] < 0.5, random_between(0.0003, 0.008));
+    return;
+  // Most of what a hole does happens as its cover leaves 1, so half of these are slight leaks.
+  case half_hole:
+    next.covers.data[hole] = random_between(random_below(2) ? 0.85 : 0, 1);
+    break;
+  case cross:
+    for (int i = low; i < passage->high; i++) next.covers.data[i] = random_below(2);
+    break;
+  case breath_jump:
+    next.breath = passage->most_breath * random_below(3) / 2;
+    break;
+  case lip_jump:
+    next.lip = random_below(3) / 2.0;
+    break;
+  default:
+    for (int i = low; i < passage->high; i++) next.covers.data[i] = random_between(-1, 2);
+    next.breath = passage->most_breath * random_below(3) / 2;
+    next.lip = random_below(3) / 2.0;
+  }
+  change_to(passage, next, 0.001);
+}
+
+// Makes random gestures, each of which may come before the last has settled.
+static void improvise(Passage *passage, int gestures) {
+  while (gestures--) {
+    make_gesture(passage, random_below(gesture_count));
+    if (random_below(3)) play_on(passage->controls, random_between(0, 0.03 + 8 / pitches[passage->low]));
+  }
+}
+
+// How loud and how sharp each note is when it's simply held, with the lip that makes it most so.
+typedef struct { float breath; double peaks[reed_max_notes], corners[reed_max_notes]; } HeldNotes;
+
+static HeldNotes held_notes(float breath) {
+  HeldNotes held = {.breath = breath};
+  for (int note = 0; note < scale->count; note++) {
+    reed_Controls controls = fingering(note, breath);
+    voice = at_rest;
+    for (controls.lip = 0; controls.lip <= 1; controls.lip += 0.5) {
+      hold(controls, pitches[note]);
+      held.peaks[note] = fmax(held.peaks[note], peak());
+      held.corners[note] = fmax(held.corners[note], sharpness());
+    }
+  }
+  return held;
+}
+
+// Improvises from a held note, and leaves the voice sounding however the fingers happened to end.
+static Passage check_for_clicks(const HeldNotes *held, int holes) {
+  int low = random_below(scale->count - holes), high = low + holes;
+  double loudest = 0, sharpest = 0;
+  for (int note = low; note <= high; note++) {
+    loudest = fmax(loudest, held->peaks[note]);
+    sharpest = fmax(sharpest, held->corners[note]);
+  }
+
+  Passage passage = {low, high, held->breath, fingering(low + random_below(holes + 1), held->breath), 0};
+  voice = at_rest;
+  play(passage.controls, 0.1 + 20 / pitches[low]);
+  play(passage.controls, 0.001);
+  improvise(&passage, 12);
+  play_on(passage.controls, 0.03 + 8 / pitches[low]);
+
+  // A soft note hardly beats the reed against the mouthpiece, so it has few corners of its own. In
+  // the bass, a gesture can make the reed beat for a cycle, with a corner like a half breath's.
+  double corner_limit = held->breath < 0.5 ? 2.5 : 1.5;
+  double jolt = passage.jolt / loudest, corner = sharpness() / sharpest, bump = peak() / loudest;
+  EXPECT(jolt < 0.01 && corner < corner_limit && bump < 1.3, "notes %d to %d click at breath %.2f: %.3f, %.2f, %.2f",
+         low, high, held->breath, jolt, corner, bump);
+  return passage;
+}
+
+// Whatever she did, it's over once she fingers a note cleanly.
+static void check_landing(int note, float breath) {
+  hold(fingering(note, breath), pitches[note]);
+  double cents = cents_above(pitches[note]);
+  EXPECT(fabs(cents) <= (breath == 0.5 ? 2 : 10), "note %d lands %.2f cents off at breath %.2f", note, cents, breath);
+}
+
+// When she stops blowing, the sound dies, and neither her fingers nor her lip can bring it back.
+static void check_dying_away(Passage passage, double loud, bool is_fidgeting) {
+  passage.most_breath = passage.controls.breath = 0;
+  play(passage.controls, 0);
+  while (is_fidgeting && sound_size < (dying_time() - 0.05) * scale->rate)
+    make_gesture(&passage, random_below(gesture_count));
+  play_on(passage.controls, dying_time() - (double)sound_size / scale->rate);
+
+  passage.low = 0, passage.high = scale->count - 1;
+  play(passage.controls, 0.01);
+  improvise(&passage, 4);
+  EXPECT(peak() < loud / 1000, "the sound lingers at %.0f dB", 20 * log10(peak() / loud));
+
+  play(passage.controls, 0.1 + 50 / pitches[0]);
+  play(passage.controls, 0.01);
+  improvise(&passage, 4);
+  EXPECT(peak() == 0, "the sound never ends: %g", peak());
+}
+
+static void check_passages(float breath, int count) {
+  static reed_Voice untidy;
+  HeldNotes held = held_notes(breath);
+  for (int trial = 0; trial < count; trial++) {
+    // Most passages are narrow, since a high note's own corners could hide a click in a low one.
+    int most_holes = trial % 3 ? fmin(3, scale->count - 1) : scale->count - 1;
+    Passage passage = check_for_clicks(&held, 1 + random_below(most_holes));
+    double loud = peak();
+    untidy = voice;
+    check_landing(passage.low + random_below(passage.high - passage.low + 1), breath);
+    voice = untidy;
+    check_dying_away(passage, loud, trial % 2);
+  }
+}
+
+static void check_scale(const Scale *chosen, int passages) {
   use_scale(chosen);
   for (int note = 1; note < scale->count; note++) check_fingers_in_a_rest(note, 0.1);
   check_fingers_in_a_rest(scale->count - 1, 5);
+  for (float breath = 0.25; breath <= 1; breath *= 2) check_passages(breath, passages);
 }
 
-int main(void) {
-  for (size_t i = 0; i < sizeof scales / sizeof *scales; i++) check_scale(&scales[i]);
-  for (size_t i = 0; i < sizeof wide_scales / sizeof *wide_scales; i++) check_scale(&wide_scales[i]);
+int main(int argc, char **argv) {
+  int passages = argc == 2 ? atoi(argv[1]) : 0;
+  if (passages < 1) {
+    fputs("usage: fingers PASSAGES, which is how many to play for each scale and breath\n", stderr);
+    return 2;
+  }
+
+  for (size_t i = 0; i < sizeof scales / sizeof *scales; i++) check_scale(&scales[i], passages);
+  for (size_t i = 0; i < sizeof wide_scales / sizeof *wide_scales; i++) check_scale(&wide_scales[i], passages);
 
   printf("fingers: %d failures\n", failures);
   return failures > 0;

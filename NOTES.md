@@ -3,6 +3,7 @@
 ## Open questions
 - The spec doesn't say how close "in tune" is. Here it's 2 cents, at half breath and a neutral lip.
 - It doesn't give a fingering system. Here each note above the lowest has its own hole, and there's no register key.
+- It doesn't say what a leak far above the note does. Here it acts as on a real reed: from more than an octave up, even a cover of 0.93 may make the note squeak or choke. Firmware that would rather forgive that has to round its covers up to 1.
 - It doesn't name the firmware's processor. Stet only builds for 64-bit ones, so this won't run on a 32-bit microcontroller.
 
 ## Rules that must always hold
@@ -17,6 +18,7 @@
 - A reading below 0 or above 1 counts as 0 or 1. So a breath sensor that's stuck high plays as loudly as the hardest breath.
 - A breath that's NaN or infinite counts as no breath. For the lip or a hole, such a reading keeps the last good one.
 - A hole is sealed from a cover of 0.95, and fully open up to 0.05.
+- A leak at a hole whose own note is up to an octave higher bends the note up toward that one, and leaves it at least half as loud. No leak blares, and the note comes back in tune once the hole is sealed.
 - The air in the bore is only stilled as the breath falls under 0.05. If the sensor rests higher than that, putting fingers down in a rest can thump softly.
 - The controls take about 15 ms to follow a jump in their readings. The size of a block doesn't affect the sound.
 - The lip bends the top note by about 35 cents each way, and lower notes by less.

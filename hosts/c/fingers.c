@@ -192,11 +192,67 @@ static void check_passages(float breath, int count) {
   }
 }
 
+// Returns how far the sound is above `hz`, if it's a tone from `low` to about `high` cents above.
+static double find_cents_above(double hz, double low, double high) {
+  for (double guess = low; guess < high + 100; guess += 100) {
+    double cents = cents_above(hz * exp2(guess / 1200));
+    if (fabs(cents) < 60) return guess + cents;
+  }
+  return NAN;
+}
+
+// Slowly uncovers one of the holes that a note needs covered.
+static void check_leak(int note, int hole, float breath) {
+  static const float covers[] = {0.94, 0.93, 0.9, 0.8, 0.5, 0};
+  static reed_Voice leaking;
+  double interval = 1200 * log2(pitches[hole + 1] / pitches[note]);
+  voice = at_rest;
+  hold(fingering(hole + 1, breath), pitches[hole + 1]);
+  double upper_peak = peak();
+
+  // A sensor that falls a little short isn't a leak.
+  reed_Controls controls = fingering(note, breath);
+  controls.covers.data[hole] = 0.95;
+  voice = at_rest;
+  hold(controls, pitches[note]);
+  double sealed_peak = peak(), last = cents_above(pitches[note]);
+  EXPECT(fabs(last) <= (breath == 0.5 ? 2 : 10), "hole %d leaks at 0.95: %.2f cents", hole, last);
+
+  for (size_t i = 0; i < sizeof covers / sizeof *covers; i++) {
+    controls.covers.data[hole] = covers[i];
+    hold(controls, pitches[note]);
+    EXPECT(peak() < 1.2 * fmax(sealed_peak, upper_peak), "note %d blares with hole %d at %.2f", note, hole, covers[i]);
+
+    // From farther up than an octave, a leak may make the note squeak or choke instead.
+    if (interval < 1201) {
+      double cents = find_cents_above(pitches[note], last, interval);
+      EXPECT(last - 0.5 < cents && cents < interval + 10 && peak() > sealed_peak / 2,
+             "note %d bends from %.1f to %.1f with hole %d at %.2f", note, last, cents, hole, covers[i]);
+      last = cents;
+    }
+
+    leaking = voice;
+    check_landing(note, breath);
+    voice = leaking;
+  }
+
+  EXPECT(interval >= 1201 || last > 0.8 * interval, "hole %d only raises note %d by %.1f", hole, note, last);
+}
+
+// Tries the top hole and about eight others, under the lowest note and one in the middle.
+static void check_leaks(float breath) {
+  for (int note = 0; note < scale->count - 1; note += scale->count / 2)
+    for (int hole = scale->count - 2; hole >= note; hole -= 1 + scale->count / 10) check_leak(note, hole, breath);
+}
+
 static void check_scale(const Scale *chosen, int passages) {
   use_scale(chosen);
   for (int note = 1; note < scale->count; note++) check_fingers_in_a_rest(note, 0.1);
   check_fingers_in_a_rest(scale->count - 1, 5);
-  for (float breath = 0.25; breath <= 1; breath *= 2) check_passages(breath, passages);
+  for (float breath = 0.25; breath <= 1; breath *= 2) {
+    check_leaks(breath);
+    check_passages(breath, passages);
+  }
 }
 
 int main(int argc, char **argv) {

@@ -106,7 +106,7 @@ static inline double cents_above(double hz) {
     // The best match lies between two samples, at the foot of a parabola.
     double before = mismatch(best - 1), after = mismatch(best + 1);
     double shift = (before - after) / (2 * (before - 2 * middle + after));
-    if (!(middle - shift * (before - after) / 4 < 0.2)) return NAN;
+    if (!(fabs(shift) <= 1 && middle - shift * (before - after) / 4 < 0.2)) return NAN;
     period = (best + shift) / periods;
   }
   return 1200 * log2(scale->rate / period / hz);

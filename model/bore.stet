@@ -78,7 +78,7 @@ pub type Bore {
   sections: [Section; max_holes],  // These go from the open end up.
   section_count: Int,
   resting_damping: F64 = 0.0,
-  damping: F64 = 0.0,
+  pub readonly damping: F64 = 0.0,
 } where 0 <= section_count <= max_holes
 
 pub fn Bore.new() -> Bore {
@@ -132,9 +132,11 @@ pub inline fn Bore.fit_lip(edit self, lip: Level) {
 }
 
 pub inline fn Bore.fit_breath(edit self, breath: Level) {
+  claim if breath >= 0.05 { @damping == 0.0 }
   claim every at in 0..max_holes { @cover(at) == (old self).cover(at) }
 
-  damping = @resting_damping * max(1.0 - breath / faint_breath, 0.0)
+  faintness = 1.0 - breath / faint_breath
+  damping = if breath < faint_breath { @resting_damping * faintness } else { 0.0 }
   if damping == @damping { return }
   @damping = damping
   for edit section in @sections[..@section_count] { section.tube.damp(damping) }

@@ -138,6 +138,9 @@ pub fn Instrument.next_sample(edit self) -> F32 {
   claim -0.75 <= result <= 0.75
   claim @has_glided(old self, @pace * 1.001)
 
+  // A note isn't damped until the breath behind it has really gone.
+  claim if @breath.level >= 0.05 { @bore.damping == 0.0 }
+
   @breath.advance(@pace)
   @lip.advance(@pace)
   @bore.fit_breath(@breath.level)

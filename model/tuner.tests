@@ -23,6 +23,30 @@ test "the bore is about a quarter of the lowest note's wavelength" {
   expect placed(tuned([343.0])[0]).meters.is_near(0.25, 0.003)
 }
 
+test "a hole is a little nearer the reed than an open end for its note would be" {
+  expect (placed(tuned([300.0, 343.0])[1]).meters / placed(tuned([343.0])[0]).meters).is_near(
+    0.98,
+    0.01,
+  )
+}
+
+test "the limits of a scale are where NOTES.md says" {
+  (rate, within, beyond, reason) = each(
+    (48_000, 13.0, 12.0, Reason.too_low),
+    (192_000, 25.5, 25.0, :too_low),
+    (8000, 1990.0, 2001.0, :too_high),
+    (48_000, 9500.0, 11_900.0, :too_high),
+  )
+
+  expect tuned([within], rate)[0] is :in_tune(_)
+  expect tuned([beyond], rate)[0] == :unreachable(reason)
+}
+
+test "two notes at 440 Hz have to be about 17 cents apart" {
+  expect tuned([440.0, 445.0])[1] is :in_tune(_)
+  expect tuned([440.0, 443.8])[1] == :unreachable(:too_close)
+}
+
 test "unreachable notes are named, and the others are still tuned" {
   notes = tuned([5.0, 440.0, 440.5, 660.0, 13_000.0])
   expect notes[0] == :unreachable(:too_low)

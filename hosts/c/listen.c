@@ -1,6 +1,7 @@
 // Plays the built library as firmware would, and checks NOTES.md's rules from the sound alone.
 
 #include "studio.h"
+#include <fenv.h>
 
 // Firmware has little stack, so setup has to build its instruments inside the voice.
 _Static_assert(reed_stet_own_stack < 8192, "a call needs too much stack");
@@ -52,6 +53,16 @@ static void check_dying_away(int note) {
   play(fingering(0, 0), 0.2 + 120 / pitches[0]);
   play(fingering(scale->count - 1, 0), 0.1);
   EXPECT(peak() == 0, "note %d never falls silent: %g", note, peak());
+}
+
+// If a resting voice sank into the subnormal numbers, which are slow, the audio could stall.
+static void check_long_rest(void) {
+  voice = at_rest;
+  hold(fingering(scale->count - 1, 1), pitches[0]);
+  play(fingering(1, 0), 0.1 + 10 / pitches[0]);
+  feclearexcept(FE_UNDERFLOW);
+  for (int second = 0; second < 10; second++) play(fingering(1, 0), 1);
+  EXPECT(!fetestexcept(FE_UNDERFLOW), "a long rest underflows");
 }
 
 // Slurs from every note to every other, with all the fingers jumping at once.
@@ -151,6 +162,7 @@ static void check_rules(void) {
       check_dying_away(note);
     }
 
+    check_long_rest();
     check_slurs(0.25);
     check_slurs(0.5);
     check_slurs(1);

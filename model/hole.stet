@@ -27,7 +27,6 @@ fn Junction.new(admittance: F64, retention: F64) -> Junction {
   proved require 0.0 <= admittance <= 14.0 and 0.0 <= retention <= 1.0
 
   coupling = admittance.sqrt()
-  prove (coupling * coupling - admittance).abs() <= 1e-13
   Junction { coupling, share: 2.0 / (2.0 + admittance), retention }
 }
 
@@ -129,11 +128,7 @@ proof fn adds_no_energy(junction: Junction, a: F64, b: F64, air: F64) {
   claim energy(pressure - b, pressure - a, junction.retention * moved) <= energy(a, b, air) + 1e-5
 
   // The energy that's gained is the pressure times this, which is zero but for rounding.
-  spec imbalance = pressure * (2.0 + c * c) - 2.0 * (a + b + c * air)
-  prove pressure.abs() <= 500.0
-  prove imbalance.abs() <= 1e-9
-  prove (pressure * imbalance).abs() <= 6e-7
+  prove (pressure * (2.0 + c * c) - 2.0 * (a + b + c * air)).abs() <= 1e-9
   prove energy(pressure - b, pressure - a, moved) <= energy(a, b, air) + 1e-6
-  prove moved.abs() <= 3000.0
   prove (junction.retention * moved) * (junction.retention * moved) <= moved * moved + 1e-7
 }

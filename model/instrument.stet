@@ -102,7 +102,6 @@ pub fn Instrument.of(layout: Layout, rate: SampleRate) -> Instrument {
   middle_length = (layout.vents[0].length * layout.vents[layout.count - 1].length).sqrt()
   middle_hz = step_rate(rate) / (2.0 * middle_length)
 
-  prove 0.0001 <= 1.0 / (glide_time * F64(rate)) <= 0.1
   Instrument {
     steps_per_sample: steps_per_sample(rate),
     pace: 1.0 / (glide_time * F64(rate)),

@@ -56,6 +56,12 @@ test "unreachable notes are named, and the others are still tuned" {
   expect notes[4] == :unreachable(:too_high)
 }
 
+test "a note that's only just too high doesn't cost the others their places" {
+  notes = tuned([1046.5, 2093.0, 4186.0, 10_488.0])
+  expect notes[3] == :unreachable(:too_high)
+  expect notes[..3].all(note => note is :in_tune(_))
+}
+
 test "a scale may have no note in reach" {
   expect tuned([1e-300, 1e300]) == [:unreachable(:too_low), :unreachable(:too_high)]
 }

@@ -13,9 +13,12 @@ PERFORM=dist/perform python3 -B hosts/c/perform_test.py
 status=0
 dist/listen limits &
 limits=$!
+dist/listen reach &
+reach=$!
 dist/fingers 24 &
 fingers=$!
 dist/listen rules || status=1
 wait $limits || status=1
+wait $reach || status=1
 wait $fingers || status=1
 exit $status

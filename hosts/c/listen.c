@@ -153,6 +153,46 @@ static void check_random_scales(void) {
   EXPECT(0 < unreachable && unreachable < notes / 3, "%d of %d are out of reach", unreachable, notes);
 }
 
+// Moves one note of the scale from where it is to a pitch that's out of reach, closing in on the
+// edge between them. On either side of the edge, it mustn't cost any other note its place.
+static void check_edge_of_reach(int moved, double beyond) {
+  double within = pitches[moved], start = within;
+  for (int probe = 0; probe < 14; probe++) {
+    pitches[moved] = sqrt(within * beyond);
+    reed_TuningOrProblem tuning =
+      reed_Voice_set_up(&voice, scale->rate, (reed_F64Slice){pitches, scale->count});
+    if (tuning.kind != reed_TuningOrProblem_ok) abort();
+
+    bool is_reached = tuning.ok.notes.data[moved].kind == reed_Note_in_tune;
+    int lost = (int)tuning.ok.unreachable_count - !is_reached;
+    EXPECT(lost == 0, "%.2f Hz at %d costs %d other notes their places", pitches[moved], scale->rate, lost);
+    if (is_reached) within = pitches[moved];
+    else beyond = pitches[moved];
+  }
+
+  EXPECT(within != start, "%.2f Hz at %d is at the edge already", start, scale->rate);
+  pitches[moved] = start;
+}
+
+// Draws scales whose notes are all within reach, and makes one too high, too close and too low.
+static void check_edges_of_reach(void) {
+  static Scale drawn = {.name = "edge of reach"};
+  scale = &drawn;
+  for (int trial = 0; trial < 100; trial++) {
+    drawn.rate = (int)(32000 * pow(6, random_share()));
+    drawn.count = 2 + (int)(5 * random_share());
+    int top = drawn.count - 1, crowded = 1 + (int)(top * random_share());
+    pitches[top] = 7000 / pow(2, random_share());
+    for (int note = top; note > 0; note--) pitches[note - 1] = pitches[note] / (1.3 + random_share());
+
+    check_edge_of_reach(top, 30000);
+    check_edge_of_reach(crowded, pitches[crowded - 1]);
+
+    // Low notes are slow to set up.
+    if (trial % 50 == 0) check_edge_of_reach(0, 10);
+  }
+}
+
 static void check_rules(void) {
   for (size_t i = 0; i < sizeof scales / sizeof *scales; i++) {
     use_scale(&scales[i]);
@@ -181,8 +221,9 @@ static void check_limits(void) {
 int main(int argc, char **argv) {
   if (argc == 2 && !strcmp(argv[1], "rules")) check_rules();
   else if (argc == 2 && !strcmp(argv[1], "limits")) check_limits();
+  else if (argc == 2 && !strcmp(argv[1], "reach")) check_edges_of_reach();
   else {
-    fputs("usage: listen rules|limits\n", stderr);
+    fputs("usage: listen rules|limits|reach\n", stderr);
     return 2;
   }
 

@@ -43,6 +43,8 @@ type Tuner { scale: [F64], rate: SampleRate, lengths: [F64; max_notes], notes: [
   where scale.size <= max_notes
   claim every note in @scale.size..max_notes { @notes[note] is :not_in_scale }
 
+fn Tuner.notes_left(self) -> Int { @notes.count(note => note is not :unreachable(_)) }
+
 // A report gives the pitch that an instrument sounds for a note's fingering, and how far that is
 // from the pitch that was wanted.
 pub spec fn is_true_report(
@@ -83,8 +85,6 @@ fn pitch_of(instrument: Instrument, note: NoteIndex, expected_hz: F64, rate: Sam
 
 spec fn Tuner.is_given_up(self, note: Int) -> Bool { @notes[note] is :unreachable(_) }
 
-spec fn Tuner.notes_left(self) -> Int { @notes.count(note => note is not :unreachable(_)) }
-
 spec fn has_vent(layout: Layout, note: Int) -> Bool {
   any at in 0..layout.count { layout.vents[at].note == note }
 }
@@ -115,16 +115,13 @@ pub fn tune(edit instrument: Instrument, scale: [F64], rate: SampleRate) -> [Not
     if hz > F64(rate) / 4.0 { tuner.notes[note] = :unreachable(:too_high) }
   }
 
-  for _ in 0..most_rounds {
-    if tuner.move_holes(edit instrument) <= last_round_cents { break }
-  }
-
-  // Giving up a note changes the bore a little, so the others then have to be heard again.
+  // Giving up a note changes the bore, so the others are tuned again before they're judged.
   loop {
     decreases tuner.notes_left()
 
+    tuned_count = tuner.settle(edit instrument)
     layout = tuner.lay_out()
-    if tuner.audition(edit instrument, layout) {
+    if tuner.notes_left() == tuned_count and tuner.audition(edit instrument, layout) {
       if layout.count > 0 { instrument = Instrument.of(layout, rate) }
       return tuner.notes
     }
@@ -150,9 +147,27 @@ fn Tuner.lay_out(edit self) -> Layout {
   layout
 }
 
+// Moves the holes until they hardly need it. Returns how many notes the last round's bore had.
+fn Tuner.settle(edit self, edit instrument: Instrument) -> Int {
+  claim @notes_left() <= result <= (old self).notes_left()
+
+  var count = @notes_left()
+  for _ in 0..most_rounds {
+    invariant @notes_left() <= count <= (old self).notes_left()
+
+    layout = @lay_out()
+    count = @notes_left()
+    if @move_holes(edit instrument, layout) <= last_round_cents { break }
+  }
+
+  count
+}
+
 // Corrects each note's length by what's heard. Returns the largest correction, in cents.
-fn Tuner.move_holes(edit self, edit instrument: Instrument) -> F64 {
-  layout = @lay_out()
+fn Tuner.move_holes(edit self, edit instrument: Instrument, layout: Layout) -> F64 {
+  proved require @is_laid_out(layout)
+  claim @notes_left() <= (old self).notes_left()
+
   var largest = 0.0
   for at in 0..layout.count {
     note = layout.vents[at].note

@@ -62,6 +62,10 @@ test "a note that's only just too high doesn't cost the others their places" {
   expect notes[..3].all(note => note is :in_tune(_))
 }
 
+test "a note whose pitch sticks for a round is still brought into tune" {
+  expect tuned([4905.7], 44_100)[0] is :in_tune(_)
+}
+
 test "a scale may have no note in reach" {
   expect tuned([1e-300, 1e300]) == [:unreachable(:too_low), :unreachable(:too_high)]
 }

@@ -193,6 +193,21 @@ static void check_edges_of_reach(void) {
   }
 }
 
+// A high note is drawn to a pitch whose cycle is a whole number of the model's steps, of which there
+// are two in a sample at these rates. The pitches around each such one have to be reached too.
+static void check_sticky_pitches(int rate) {
+  static Scale single = {.name = "sticky", .count = 1};
+  scale = &single;
+  for (int steps = 10; steps <= 24; steps++) {
+    for (double cents = -4; cents <= 4; cents += 0.25) {
+      double hz = 2.0 * rate / steps * exp2(cents / 1200);
+      reed_TuningOrProblem tuning = reed_Voice_set_up(&voice, rate, (reed_F64Slice){&hz, 1});
+      EXPECT(tuning.kind == reed_TuningOrProblem_ok && tuning.ok.unreachable_count == 0,
+             "%.2f Hz at %d is given up", hz, rate);
+    }
+  }
+}
+
 static void check_rules(void) {
   for (size_t i = 0; i < sizeof scales / sizeof *scales; i++) {
     use_scale(&scales[i]);
@@ -216,6 +231,9 @@ static void check_limits(void) {
   static const Scale largest = {"largest", reed_max_sample_rate, reed_max_notes, 25.5, {1}};
   use_scale(&largest);
   check_wild_readings();
+
+  check_sticky_pitches(44100);
+  check_sticky_pitches(48000);
 }
 
 int main(int argc, char **argv) {

@@ -9,7 +9,10 @@ export const tolerance_cents = 2.0
 
 // Each round leaves about a twentieth of the error, so two or three are usually enough.
 const most_rounds = 8
-const last_round_cents = 3.0
+
+// A high note's pitch can stick when its hole is moved a little, so the rounds go on until each
+// note has been heard well within the tolerance.
+const last_round_cents = 0.75 * tolerance_cents
 
 // A note that's this far off is a squeak, which moving its hole wouldn't mend.
 const squeak_cents = 400.0

@@ -13,7 +13,7 @@ PERFORM=dist/perform python3 -B hosts/c/perform_test.py
 status=0
 dist/listen limits &
 limits=$!
-dist/listen reach &
+dist/listen reach 25 &
 reach=$!
 dist/fingers 24 &
 fingers=$!

@@ -175,10 +175,10 @@ static void check_edge_of_reach(int moved, double beyond) {
 }
 
 // Draws scales whose notes are all within reach, and makes one too high, too close and too low.
-static void check_edges_of_reach(void) {
+static void check_edges_of_reach(int trials) {
   static Scale drawn = {.name = "edge of reach"};
   scale = &drawn;
-  for (int trial = 0; trial < 100; trial++) {
+  for (int trial = 0; trial < trials; trial++) {
     drawn.rate = (int)(32000 * pow(6, random_share()));
     drawn.count = 2 + (int)(5 * random_share());
     int top = drawn.count - 1, crowded = 1 + (int)(top * random_share());
@@ -239,9 +239,9 @@ static void check_limits(void) {
 int main(int argc, char **argv) {
   if (argc == 2 && !strcmp(argv[1], "rules")) check_rules();
   else if (argc == 2 && !strcmp(argv[1], "limits")) check_limits();
-  else if (argc == 2 && !strcmp(argv[1], "reach")) check_edges_of_reach();
+  else if (argc == 3 && !strcmp(argv[1], "reach") && atoi(argv[2]) > 0) check_edges_of_reach(atoi(argv[2]));
   else {
-    fputs("usage: listen rules|limits|reach\n", stderr);
+    fputs("usage: listen rules | limits | reach SCALES\n", stderr);
     return 2;
   }
 

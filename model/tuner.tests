@@ -62,6 +62,12 @@ test "a note that's only just too high doesn't cost the others their places" {
   expect notes[..3].all(note => note is :in_tune(_))
 }
 
+test "a note isn't too close to one that has no hole" {
+  notes = tuned([1866.21, 1946.19, 2028.1])
+  expect notes[1] == :unreachable(:too_close)
+  expect notes[2] is :in_tune(_)
+}
+
 test "a note whose pitch sticks for a round is still brought into tune" {
   expect tuned([4905.7], 44_100)[0] is :in_tune(_)
 }

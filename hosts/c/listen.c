@@ -153,18 +153,21 @@ static void check_random_scales(void) {
   EXPECT(0 < unreachable && unreachable < notes / 3, "%d of %d are out of reach", unreachable, notes);
 }
 
+static reed_Tuning tuning_of(const double *notes, int count) {
+  reed_TuningOrProblem tuning = reed_Voice_set_up(&voice, scale->rate, (reed_F64Slice){notes, count});
+  if (tuning.kind != reed_TuningOrProblem_ok) abort();
+  return tuning.ok;
+}
+
 // Moves one note of the scale from where it is to a pitch that's out of reach, closing in on the
 // edge between them. On either side of the edge, it mustn't cost any other note its place.
 static void check_edge_of_reach(int moved, double beyond) {
   double within = pitches[moved], start = within;
   for (int probe = 0; probe < 14; probe++) {
     pitches[moved] = sqrt(within * beyond);
-    reed_TuningOrProblem tuning =
-      reed_Voice_set_up(&voice, scale->rate, (reed_F64Slice){pitches, scale->count});
-    if (tuning.kind != reed_TuningOrProblem_ok) abort();
-
-    bool is_reached = tuning.ok.notes.data[moved].kind == reed_Note_in_tune;
-    int lost = (int)tuning.ok.unreachable_count - !is_reached;
+    reed_Tuning tuning = tuning_of(pitches, scale->count);
+    bool is_reached = tuning.notes.data[moved].kind == reed_Note_in_tune;
+    int lost = (int)tuning.unreachable_count - !is_reached;
     EXPECT(lost == 0, "%.2f Hz at %d costs %d other notes their places", pitches[moved], scale->rate, lost);
     if (is_reached) within = pitches[moved];
     else beyond = pitches[moved];
@@ -190,6 +193,39 @@ static void check_edges_of_reach(int trials) {
 
     // Low notes are slow to set up.
     if (trial % 50 == 0) check_edge_of_reach(0, 10);
+  }
+}
+
+// A note may only be given up if it really can't be played along with the notes that were reached.
+static void check_none_is_lost_needlessly(void) {
+  reed_Tuning tuning = tuning_of(pitches, scale->count);
+  for (int lost = 0; lost < scale->count; lost++) {
+    if (tuning.notes.data[lost].kind == reed_Note_in_tune) continue;
+
+    double others[reed_max_notes];
+    int count = 0;
+    for (int note = 0; note < scale->count; note++)
+      if (note == lost || tuning.notes.data[note].kind == reed_Note_in_tune) others[count++] = pitches[note];
+    EXPECT(tuning_of(others, count).unreachable_count > 0, "%.2f Hz at %d could have been reached",
+           pitches[lost], scale->rate);
+  }
+}
+
+// Draws scales in which each note has barely enough room above the last, or half of that.
+static void check_crowded_scales(int trials) {
+  static Scale drawn = {.name = "crowded"};
+  scale = &drawn;
+  for (int trial = 0; trial < trials; trial++) {
+    drawn.rate = trial % 2 ? 48000 : 96000;
+    drawn.count = 3 + (int)(5 * random_share());
+    pitches[0] = 800 * pow(5, random_share());
+    for (int note = 1; note < drawn.count; note++) {
+      // At these rates, two notes' cycles have to differ by about 22 microseconds.
+      double gap = (21e-6 + 2e-6 * random_share()) / (random_share() < 0.2 ? 2 : 1);
+      pitches[note] = 1 / (1 / pitches[note - 1] - gap);
+    }
+
+    check_none_is_lost_needlessly();
   }
 }
 
@@ -236,12 +272,17 @@ static void check_limits(void) {
   check_sticky_pitches(48000);
 }
 
+static void check_reach(int trials) {
+  check_edges_of_reach(trials);
+  check_crowded_scales(10 * trials);
+}
+
 int main(int argc, char **argv) {
   if (argc == 2 && !strcmp(argv[1], "rules")) check_rules();
   else if (argc == 2 && !strcmp(argv[1], "limits")) check_limits();
-  else if (argc == 3 && !strcmp(argv[1], "reach") && atoi(argv[2]) > 0) check_edges_of_reach(atoi(argv[2]));
+  else if (argc == 3 && !strcmp(argv[1], "reach") && atoi(argv[2]) > 0) check_reach(atoi(argv[2]));
   else {
-    fputs("usage: listen rules | limits | reach SCALES\n", stderr);
+    fputs("usage: listen rules | limits | reach TRIALS\n", stderr);
     return 2;
   }
 

@@ -24,7 +24,7 @@
 - The lip bends the top note by about 35 cents each way, and lower notes by less.
 - An unreachable note gets no hole, and the other notes keep their fingerings. Its own fingering sounds the nearest reachable note below, or the lowest if there's none below.
 - A note is too low under 12 to 25 Hz, depending on the sample rate. It's too high over a quarter of the sample rate, or over about 10 kHz at 48 kHz.
-- Of two notes that are too close, the upper one is given up. At 48 kHz they have to be about 17 cents apart at 440 Hz, and twice that for each octave higher.
+- Of two notes that are too close, the upper one is given up, unless the lower one is out of reach itself. At 48 kHz they have to be about 17 cents apart at 440 Hz, and twice that for each octave higher.
 - A voice is silent until it's set up, and if none of its notes can be reached.
 - A setup that's accepted cuts off any note that's sounding.
 - Low notes are quieter than high ones, and more so in a wide scale.

@@ -15,7 +15,7 @@ pub const max_length = 3800.0
 pub const min_length = 4.0
 
 // A wave needs at least a step to get from one hole to the next and back.
-const min_spacing = 1.05
+pub const min_spacing = 1.05
 
 // Where a hole sits, as a share of its sounding length. The air in the hole makes up the rest.
 const hole_place = 0.98

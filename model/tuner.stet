@@ -1,6 +1,6 @@
 // Places the holes for a scale, as a maker would: play each note, listen, and move its hole.
 
-import ./bore { Layout, Length, NoteIndex, Vent, max_length, max_notes }
+import ./bore { Layout, Length, NoteIndex, Vent, max_length, max_notes, min_spacing }
 import ./instrument { Controls, Instrument, SampleRate, ideal_length, meters }
 import ./pitch { PitchMeter, cents_between }
 
@@ -105,6 +105,12 @@ spec fn Tuner.is_honest_on(self, layout: Layout, note: NoteIndex) -> Bool {
     and is_honest(@notes[note], Instrument.of(layout, @rate), note, @scale[note], @rate)
 }
 
+spec fn Tuner.is_honest_about(self, instrument: Instrument) -> Bool {
+  every note in 0..@scale.size {
+    is_honest(@notes[note], instrument, note, @scale[note], @rate)
+  }
+}
+
 // Builds the instrument for a scale, and returns what became of each note. The instrument is only
 // playable if some note is in tune.
 pub fn tune(edit instrument: Instrument, scale: [F64], rate: SampleRate) -> [Note; max_notes] {
@@ -114,21 +120,56 @@ pub fn tune(edit instrument: Instrument, scale: [F64], rate: SampleRate) -> [Not
 
   var tuner = Tuner { scale, rate, lengths: [0.0; max_notes], notes: [:not_in_scale; max_notes] }
   for note, hz in scale {
-    tuner.lengths[note] = ideal_length(hz, rate)
     if hz > F64(rate) / 4.0 { tuner.notes[note] = :unreachable(:too_high) }
   }
 
+  tuner.build(edit instrument)
+
+  // A note can be crowded out by one that's later given up itself. It then gets another try, and so
+  // do the crowded notes above it, whose neighbors may change in turn.
+  for note in 1..scale.size {
+    invariant tuner.is_honest_about(instrument)
+
+    if not tuner.has_been_left_room(note) { continue }
+    for above in note..scale.size {
+      if tuner.notes[above] is :unreachable(:too_close) { tuner.notes[above] = :not_in_scale }
+    }
+
+    tuner.build(edit instrument)
+  }
+
+  tuner.notes
+}
+
+// Builds and tunes an instrument from the start, for the notes that haven't been given up.
+fn Tuner.build(edit self, edit instrument: Instrument) {
+  claim @is_honest_about(instrument)
+
+  for note, hz in @scale { @lengths[note] = ideal_length(hz, @rate) }
+
   // Giving up a note changes the bore, so the others are tuned again before they're judged.
   loop {
-    decreases tuner.notes_left()
+    decreases @notes_left()
 
-    tuned_count = tuner.settle(edit instrument)
-    layout = tuner.lay_out()
-    if tuner.notes_left() == tuned_count and tuner.audition(edit instrument, layout) {
-      if layout.count > 0 { instrument = Instrument.of(layout, rate) }
-      return tuner.notes
+    tuned_count = @settle(edit instrument)
+    layout = @lay_out()
+    if @notes_left() == tuned_count and @audition(edit instrument, layout) {
+      if layout.count > 0 { instrument = Instrument.of(layout, @rate) }
+      return
     }
   }
+}
+
+// The note was too close, but the one before it is gone, and none that's left is in its way.
+fn Tuner.has_been_left_room(self, note: NoteIndex) -> Bool {
+  require 0 < note < @scale.size
+
+  if @notes[note] is not :unreachable(:too_close) or @notes[note - 1] is :in_tune(_) {
+    return false
+  }
+
+  below = @notes[..note].find_last_where(verdict => verdict is :in_tune(_)) else return true
+  ideal_length(@scale[below], @rate) - ideal_length(@scale[note], @rate) >= min_spacing
 }
 
 // Gives each note its vent, from the lowest up, and gives up those that don't fit.

@@ -58,6 +58,20 @@ test "the note dies away when the breath stops, or its sensor breaks" {
   expect instrument.play(blowing(each(0.0, -5.0, F32.nan(), F32.infinity()))).peak < 1e-5
 }
 
+test "a finger doesn't thump in a rest, although the breath sensor doesn't quite fall to zero" {
+  var layout = Layout()
+  for note, hz in [32.7, 65.4] {
+    expect layout.add(Vent { note, length: ideal_length(hz, rate) })
+  }
+
+  var instrument = Instrument.of(layout, rate)
+  _ = instrument.play(blowing(1.0))
+  loud = instrument.play(Controls { ..Controls.for_note(1), breath: 1.0 }).peak
+  _ = instrument.play(Controls { ..Controls.for_note(1), breath: 0.05 })
+  instrument.aim(blowing(0.05))
+  for _ in 0..rate / 10 { expect instrument.next_sample().abs() < loud / 1000.0 }
+}
+
 test "a slack lip flattens the note, and a tight one sharpens it" {
   var instrument = two_notes()
   (lip, low, high) = each((F32(0.0), -45.0, -25.0), (1.0, 25.0, 45.0))

@@ -124,7 +124,8 @@ pub spec fn Instrument.has_glided(self, before: Instrument, reach: F64) -> Bool 
 
 // A broken breath sensor counts as no breath, so that it can't leave a note sounding.
 pub fn Instrument.aim(edit self, controls: Controls) {
-  claim if not (controls.breath.is_finite() and controls.breath > 0.0) { @breath.target == 0.0 }
+  claim if not (controls.breath.is_finite() and controls.breath > 0.05) { @breath.target == 0.0 }
+  claim if 0.1 <= controls.breath <= 1.0 { @breath.target == F64(controls.breath) }
   claim if not controls.lip.is_finite() { identical(@lip, old @lip) }
   claim @has_glided(old self, 0.0)
 

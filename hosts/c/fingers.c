@@ -11,6 +11,9 @@ static const Scale wide_scales[] = {
 // Once the breath stops, a note has this many seconds to fall by 60 dB.
 static double dying_time(void) { return 0.052 + 11 / pitches[0]; }
 
+// With no breath on it, a sensor may rest anywhere from 0 to 0.05.
+static float resting_reading(void) { return fmin(fmax(0.07 * random_share() - 0.01, 0), 0.05); }
+
 // The breath's steady flow can coast on unheard beyond an open hole. If it's still there when she
 // puts her fingers down in a rest, they stop it with a thump.
 static void check_fingers_in_a_rest(int note, double seconds) {
@@ -18,8 +21,8 @@ static void check_fingers_in_a_rest(int note, double seconds) {
   play(fingering(0, 1), 0.1 + 20 / pitches[0]);
   play(fingering(note, 1), seconds);
   double loud = peak();
-  play(fingering(note, 0), dying_time());
-  play(fingering(0, 0), 0.1);
+  play(fingering(note, resting_reading()), dying_time());
+  play(fingering(0, resting_reading()), 0.1);
   EXPECT(peak() < loud / 1000, "%g s of note %d leaves a thump of %.0f dB", seconds, note,
          20 * log10(peak() / loud));
 }
@@ -160,7 +163,7 @@ static void check_landing(int note, float breath) {
 
 // When she stops blowing, the sound dies, and neither her fingers nor her lip can bring it back.
 static void check_dying_away(Passage passage, double loud, bool is_fidgeting) {
-  passage.most_breath = passage.controls.breath = 0;
+  passage.most_breath = passage.controls.breath = resting_reading();
   play(passage.controls, 0);
   while (is_fidgeting && sound_size < (dying_time() - 0.05) * scale->rate)
     make_gesture(&passage, random_below(gesture_count));

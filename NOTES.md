@@ -19,7 +19,7 @@
 - A breath that's NaN or infinite counts as no breath. For the lip or a hole, such a reading keeps the last good one.
 - A hole is sealed from a cover of 0.95, and fully open up to 0.05.
 - A leak at a hole whose own note is up to an octave higher bends the note up toward that one, and leaves it at least half as loud. No leak blares, and the note comes back in tune once the hole is sealed.
-- The air in the bore is only stilled as the breath falls under 0.05. If the sensor rests higher than that, putting fingers down in a rest can thump softly.
+- A breath up to 0.05 counts as no breath. From there to about 0.09 there's only hiss. If the sensor rests that high, putting fingers down soon after a low note can thump softly.
 - The controls take about 15 ms to follow a jump in their readings. The size of a block doesn't affect the sound.
 - The lip bends the top note by about 35 cents each way, and lower notes by less.
 - An unreachable note gets no hole, and the other notes keep their fingerings. Its own fingering sounds the nearest reachable note below, or the lowest if there's none below.

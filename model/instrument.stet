@@ -1,7 +1,7 @@
 // A player's breath, a reed and a bore, which together make the sound.
 
 import ./bore { Bore, Layout, NoteIndex, max_holes }
-import ./glide { Glide, Pace, level_of }
+import ./glide { Glide, Level, Pace, level_of }
 import ./output { Output }
 import ./valve { Embouchure, Valve }
 
@@ -18,6 +18,9 @@ const speed_of_sound = 343.0
 // Each of a glide's two lags, in seconds. A finger takes about 15 ms to cross its hole.
 const glide_time = 0.004
 
+// A breath sensor seldom rests at exactly zero, so a reading up to this counts as no breath.
+const breath_margin = F64(F32(0.05))
+
 // The turbulence in the breath, as a share of its pressure.
 const hiss = 0.02
 
@@ -26,7 +29,7 @@ const hiss_floor = 1e-40
 
 // What the sensors read, each from 0 to 1. Any value at all is safe to pass.
 pub data Controls {
-  // 0 is no breath, and 1 is the hardest. The reed starts to speak at about 0.1.
+  // Up to 0.05 is no breath, and 1 is the hardest. The reed starts to speak at about 0.1.
   breath: F32,
   // 0 is slack, 0.5 is neutral and 1 is tight. A tighter lip sharpens the note.
   lip: F32,
@@ -122,14 +125,20 @@ pub spec fn Instrument.has_glided(self, before: Instrument, reach: F64) -> Bool 
     and every at in 0..max_holes { (@bore.cover(at) - before.bore.cover(at)).abs() <= reach }
 }
 
-// A broken breath sensor counts as no breath, so that it can't leave a note sounding.
+// A broken sensor counts as no breath, so that it can't leave a note sounding. Past the margin, the
+// breath catches up with its reading gradually, so that a sensor that wavers there doesn't puff.
+fn breath_of(reading: F32) -> Level {
+  level = level_of(reading) else 0.0
+  if level >= 2.0 * breath_margin { level } else { 2.0 * max(level - breath_margin, 0.0) }
+}
+
 pub fn Instrument.aim(edit self, controls: Controls) {
   claim if not (controls.breath.is_finite() and controls.breath > 0.05) { @breath.target == 0.0 }
   claim if 0.1 <= controls.breath <= 1.0 { @breath.target == F64(controls.breath) }
   claim if not controls.lip.is_finite() { identical(@lip, old @lip) }
   claim @has_glided(old self, 0.0)
 
-  @breath.aim(level_of(controls.breath) else 0.0)
+  @breath.aim(breath_of(controls.breath))
   if level_of(controls.lip) is some(lip) { @lip.aim(lip) }
   @bore.aim_fingers(controls.covers)
 }

@@ -40,7 +40,7 @@ test "each fingering sounds near the pitch of its length" {
 test "the reed needs some breath to speak, and then swells with it" {
   var instrument = two_notes()
   expect instrument.play(blowing(0.0)).peak == 0.0
-  expect instrument.play(blowing(0.03)).hz is none
+  expect instrument.play(blowing(each(0.03, 0.07))).hz is none
 
   var last = F32(0.01)
   for breath in [F32(0.15), 0.3, 0.6, 1.0] {

@@ -9,13 +9,19 @@ import tempfile
 import unittest
 import wave
 
+phrase = "scale 48000 440\nhold 100 0.5 0.5 0\n"
+
+
+def run_on(source, sound):
+    return subprocess.run([os.environ["PERFORM"], source, sound], capture_output=True, text=True)
+
 
 def perform(script):
     """Returns the finished process, and the sample rate and samples if there's a sound."""
     with tempfile.TemporaryDirectory() as folder:
         source, sound = pathlib.Path(folder, "in.txt"), os.path.join(folder, "out.wav")
         source.write_text(script)
-        run = subprocess.run([os.environ["PERFORM"], source, sound], capture_output=True, text=True)
+        run = run_on(source, sound)
         if run.returncode == 2:
             return run, None, None
         with wave.open(sound) as wav:
@@ -78,6 +84,14 @@ class Perform(unittest.TestCase):
         ]:
             run, _, _ = perform(script)
             self.assertEqual((run.returncode, run.stderr), (2, message + "\n"))
+
+    def test_swapping_the_two_paths_does_not_cost_the_phrase(self):
+        with tempfile.TemporaryDirectory() as folder:
+            source, sound = pathlib.Path(folder, "in.txt"), pathlib.Path(folder, "out.wav")
+            source.write_text(phrase)
+            self.assertEqual(run_on(source, sound).returncode, 0)
+            self.assertEqual(run_on(sound, source).returncode, 2)
+            self.assertEqual(source.read_bytes(), phrase.encode())
 
 
 if __name__ == "__main__":

@@ -17,14 +17,19 @@ def run_on(source, sound):
 
 
 def perform(script):
-    """Returns the finished process, and the sample rate and samples if there's a sound."""
+    """Returns the finished process, and the sample rate and samples if there's a sound.
+
+    Whatever the script, a run that fails has to leave the earlier recording as it was.
+    """
     with tempfile.TemporaryDirectory() as folder:
-        source, sound = pathlib.Path(folder, "in.txt"), os.path.join(folder, "out.wav")
+        source, sound = pathlib.Path(folder, "in.txt"), pathlib.Path(folder, "out.wav")
         source.write_text(script)
+        sound.write_bytes(b"earlier")
         run = run_on(source, sound)
         if run.returncode == 2:
+            assert sound.read_bytes() == b"earlier", f"{script!r} destroys the earlier recording"
             return run, None, None
-        with wave.open(sound) as wav:
+        with wave.open(str(sound)) as wav:
             count = wav.getnframes()
             return run, wav.getframerate(), struct.unpack(f"<{count}h", wav.readframes(count))
 
@@ -81,6 +86,7 @@ class Perform(unittest.TestCase):
             ("scale 48000 440\nhold 1 loud 1 1", "line 2: expected a number"),
             ("scale 48000 440\nhold 1 1", "line 2: expected MS BREATH LIP FINGERS"),
             ("scale 48000 440\nhold 1e12 1 1 1", "line 2: that length won't fit"),
+            (phrase + "hold 1", "line 3: expected MS BREATH LIP FINGERS"),
         ]:
             run, _, _ = perform(script)
             self.assertEqual((run.returncode, run.stderr), (2, message + "\n"))

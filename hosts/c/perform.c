@@ -106,7 +106,7 @@ static double between(double from, double to, double share) {
   return share < 1 ? from + share * (to - from) : to;
 }
 
-static void perform(FILE *wav, Pose *pose, bool is_ramp) {
+static void perform(FILE *samples, Pose *pose, bool is_ramp) {
   double numbers[4];
   if (read_numbers(numbers, 4) != 4) refuse("expected MS BREATH LIP FINGERS");
   double length = round(numbers[0] * rate / 1000);
@@ -125,10 +125,21 @@ static void perform(FILE *wav, Pose *pose, bool is_ramp) {
 
     float block[block_size];
     reed_Voice_render(&voice, &controls, (reed_MutableF32Slice){block, size});
-    for (size_t i = 0; i < size; i++) put_number(wav, (uint32_t)lrintf(32767 * block[i]), 2);
+    for (size_t i = 0; i < size; i++) put_number(samples, (uint32_t)lrintf(32767 * block[i]), 2);
     samples_written += size;
   }
   *pose = goal;
+}
+
+// Writes the sound file, from the samples that were kept aside.
+static void save(FILE *samples, const char *path) {
+  if (fseek(samples, 0, SEEK_SET) || ferror(samples)) file_failed("temporary file");
+  FILE *wav = fopen(path, "wb");
+  if (!wav) file_failed(path);
+  put_header(wav);
+  for (int byte; (byte = fgetc(samples)) != EOF;) fputc(byte, wav);
+  if (ferror(samples)) file_failed("temporary file");
+  if (ferror(wav) || fclose(wav)) file_failed(path);
 }
 
 int main(int argc, char **argv) {
@@ -139,9 +150,10 @@ int main(int argc, char **argv) {
 
   FILE *script = fopen(argv[1], "r");
   if (!script) file_failed(argv[1]);
-  FILE *wav = fopen(argv[2], "wb");
-  if (!wav) file_failed(argv[2]);
-  put_header(wav);
+
+  // The output isn't touched until the whole script has been played.
+  FILE *samples = tmpfile();
+  if (!samples) file_failed("temporary file");
 
   reed_Voice_new(&voice);
   Pose pose = {.breath = 0, .lip = 0.5, .fingers = 0};
@@ -155,16 +167,14 @@ int main(int argc, char **argv) {
 
     if (rate == 0 && !strcmp(command, "scale")) is_in_tune = set_up();
     else if (rate == 0) refuse("expected scale");
-    else if (!strcmp(command, "hold")) perform(wav, &pose, false);
-    else if (!strcmp(command, "ramp")) perform(wav, &pose, true);
+    else if (!strcmp(command, "hold")) perform(samples, &pose, false);
+    else if (!strcmp(command, "ramp")) perform(samples, &pose, true);
     else refuse("expected hold or ramp");
   }
 
   free(line);
   if (ferror(script)) file_failed(argv[1]);
   if (rate == 0) refuse("expected scale");
-  if (fseek(wav, 0, SEEK_SET)) file_failed(argv[2]);
-  put_header(wav);
-  if (ferror(wav) || fclose(wav)) file_failed(argv[2]);
+  save(samples, argv[2]);
   return is_in_tune ? 0 : 1;
 }

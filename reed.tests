@@ -25,6 +25,12 @@ test "a voice with no playable note is silent" {
   expect voice.play(Controls.for_note(0), 500).all(sample => sample == 0.0)
 }
 
+test "a voice that has just been set up makes no sound until she blows" {
+  var voice = voice_for(triad)
+  resting = Controls { ..Controls.for_note(each(0..3)), breath: 0.0 }
+  expect voice.play(resting, 4000).all(sample => sample == 0.0)
+}
+
 test "a bad setup is refused, and leaves the voice as it was" {
   var voice = voice_for(triad)
   before = voice

@@ -135,6 +135,7 @@ fn breath_of(reading: F32) -> Level {
 pub fn Instrument.aim(edit self, controls: Controls) {
   claim if not (controls.breath.is_finite() and controls.breath > 0.05) { @breath.target == 0.0 }
   claim if 0.1 <= controls.breath <= 1.0 { @breath.target == F64(controls.breath) }
+  claim if controls.breath.is_finite() and controls.breath > 1.0 { @breath.target == 1.0 }
   claim if not controls.lip.is_finite() { identical(@lip, old @lip) }
   claim @has_glided(old self, 0.0)
 

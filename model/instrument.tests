@@ -52,6 +52,13 @@ test "the reed needs some breath to speak, and then swells with it" {
   expect last < 0.55
 }
 
+test "the breath rises with its reading, and has no step at the sensor's margin" {
+  for thousandths in 0..1000 {
+    rise = breath_of(F32(thousandths + 1) / 1000.0) - breath_of(F32(thousandths) / 1000.0)
+    expect 0.0 <= rise < 0.0021
+  }
+}
+
 test "the note dies away when the breath stops, or its sensor breaks" {
   var instrument = two_notes()
   expect instrument.play(blowing(1.0)).peak > 0.1
@@ -82,7 +89,7 @@ test "a slack lip flattens the note, and a tight one sharpens it" {
 
 test "a broken lip or finger sensor leaves the note as it was" {
   var instrument = two_notes()
-  before = instrument.play(Controls { ..Controls.for_note(1), lip: 0.9 })
+  before = instrument.play(Controls { ..Controls.for_note(each(0, 1)), lip: 0.9 })
   after = instrument.play(Controls { breath: 0.5, lip: F32.nan(), covers: [F32.nan(); max_holes] })
   expect before.hz is some(first)
     and after.hz is some(second)

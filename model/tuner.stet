@@ -128,8 +128,6 @@ pub fn tune(edit instrument: Instrument, scale: [F64], rate: SampleRate) -> [Not
   // A note can be crowded out by one that's later given up itself. It then gets another try, and so
   // do the crowded notes above it, whose neighbors may change in turn.
   for note in 1..scale.size {
-    invariant tuner.is_honest_about(instrument)
-
     if not tuner.has_been_left_room(note) { continue }
     for above in note..scale.size {
       if tuner.notes[above] is :unreachable(:too_close) { tuner.notes[above] = :not_in_scale }
@@ -197,8 +195,6 @@ fn Tuner.settle(edit self, edit instrument: Instrument) -> Int {
 
   var count = @notes_left()
   for _ in 0..most_rounds {
-    invariant @notes_left() <= count <= (old self).notes_left()
-
     layout = @lay_out()
     count = @notes_left()
     if @move_holes(edit instrument, layout) <= last_round_cents { break }

@@ -1,7 +1,7 @@
 # Notes
 
 ## Open questions
-- The spec doesn't say how close "in tune" is. Here it's 2 cents, at half breath and a neutral lip. Other breaths keep a note within 10 cents, up to about 4.4 kHz. Above that, a breath of 0.2 plays about 10 to 20 cents flat, and from about 8.5 kHz may not speak. Such notes are still reported as in tune, where they could be called too high.
+- The spec doesn't say how close "in tune" is. Here it's 2 cents, at half breath and a neutral lip. Other breaths keep a note within about 10 cents, up to 4 kHz. Above that, a breath of 0.2 plays 10 to 17 cents flat, and from about 8.5 kHz may not speak. Such notes are still reported as in tune, where they could be called too high.
 - It doesn't give a fingering system. Here each note above the lowest has its own hole, and there's no register key.
 - It doesn't say what a leak far above the note does. Here it acts as on a real reed: from more than an octave up, even a cover of 0.93 may make the note squeak or choke. So may half covering the hole for a leap of more than about 17 semitones. Firmware that would rather forgive that has to round its covers up to 1.
 - It doesn't say how high a scale of semitones has to go. Here it loses notes from about 2.5 kHz at 44.1 or 48 kHz, which is within a piccolo's range. Running the model twice as fast would gain an octave, for twice the processor's time, and the lowest note would go up an octave too.

@@ -1,24 +1,21 @@
 # Notes
 
 ## Open questions
-- The spec doesn't say how close "in tune" is. Here it's 2 cents, at half breath and a neutral lip. Other breaths keep a note within about 10 cents, up to 4 kHz. Above that, a breath of 0.2 plays 10 to 17 cents flat, and from about 8.5 kHz may not speak. Such notes are still reported as in tune, where they could be called too high.
-- It doesn't give a fingering system. Here each note above the lowest has its own hole, and there's no register key.
-- It doesn't say what a leak far above the note does. Here it acts as on a real reed: from more than an octave up, even a cover of 0.93 may make the note squeak or choke. So may half covering the hole for a leap of more than about 17 semitones. Firmware that would rather forgive that has to round its covers up to 1.
-- It doesn't say how high a scale of semitones has to go. Here it loses notes from about 2.5 kHz at 44.1 or 48 kHz, which is within a piccolo's range. Running the model twice as fast would gain an octave, for twice the processor's time, and the lowest note would go up an octave too.
-- It doesn't say what a breath sensor reads at rest. Here anything up to 0.05 is no breath. From there to about 0.09 there's only hiss, and putting fingers down soon after a bass note can thump, about 30 dB under it. Firmware whose sensor rests that high has to subtract its offset.
-- It doesn't name the firmware's processor. Stet only builds for 64-bit ones, so this won't run on a 32-bit microcontroller.
+None.
 
 ## Rules that must always hold
 1. However wild the sensor readings, I never get a blast in my headphones.
-2. Every note of my scale plays in tune, or I'm told which ones can't be reached.
+2. Every note of either register plays in tune, measured from the sound, or I'm told that it can't be reached. In tune means within 2 cents, at half breath and a neutral lip.
 3. Moving my fingers never clicks.
 4. When I stop blowing, the note dies away.
 5. The note swells as I blow harder, and bends as I half cover a hole.
 6. The sound never stalls: asking for a block can't crash, hang or use the heap.
+7. With a clean fingering of a reachable note, the key alone decides which register I get, whatever I played before.
+8. However the key moves or misreads, it never clicks or blasts, and the note dies away as quickly as it would with no key.
 
 ## Other rules
 - A reading below 0 or above 1 counts as 0 or 1. So a breath sensor that's stuck high plays as loudly as the hardest breath.
-- A breath that's NaN or infinite counts as no breath. For the lip or a hole, such a reading keeps the last good one.
+- A breath that's NaN or infinite counts as no breath. For the lip, a hole or the key, such a reading keeps the last good one.
 - A hole is sealed from a cover of 0.95, and fully open up to 0.05.
 - A leak at a hole whose own note is up to an octave higher bends the note up toward that one, and leaves it at least half as loud. No leak blares, and the note comes back in tune once the hole is sealed.
 - The controls take about 15 ms to follow a jump in their readings. The size of a block doesn't affect the sound.
@@ -29,3 +26,22 @@
 - A voice is silent until it's set up, and if none of its notes can be reached.
 - A setup that's accepted cuts off any note that's sounding.
 - Low notes are quieter than high ones, and more so in a wide scale.
+
+### The register key
+- Of a scale's N notes, the first L form the lower register, and only those get holes. Upper note L + j is fingered like its partner, note j, with the key down.
+- Such a setup is refused unless L ≤ N ≤ 2L. A bad rate or scale is named first.
+- An upper note is tuned to the scale's own pitch, and is reported with its partner's hole. It's unreachable if its partner is, or else if it's over 120 cents from three times its partner's pitch in the scale, or else for any reason that a lower note can be.
+- Upper notes never cost a lower note its place. At 44.1 and 48 kHz, equal-tempered major and minor scales (L = 11) and semitone scales (L = 19) within 55 to 2,000 Hz lose no note.
+- The key is fully up at 0.05 or less, and after setup, and fully down from 0.95. Held part way, it may sound either register.
+- With the key down, a fingering that has no reachable upper note has no promised pitch. If no upper note is reachable, the key does nothing.
+- Upper notes speak from a breath of 0.2 to 1, and stay in their register at any lip. At a neutral lip they keep within 10 cents, up to 4 kHz.
+- They swell with the breath and bend with the lip, and half covering the next hole bends toward the next upper note.
+- At half breath, each peaks within 6 dB of its partner. From rest or by a slur, it reaches half its level within 40 ms plus 12 cycles of its partner.
+- A slur between any two notes, up or down across the registers, lands in tune without a new breath.
+
+### Limits
+- Breaths other than a half keep a note within about 10 cents, up to 4 kHz. Above that, a breath of 0.2 plays 10 to 17 cents flat, and from about 8.5 kHz may not speak. Such notes are still reported as in tune.
+- A leak from more than an octave above the note, even a cover of 0.93, may make it squeak or choke. So may half covering the hole for a leap of more than about 17 semitones. Firmware that would rather forgive that has to round its covers up to 1.
+- A scale of semitones loses notes that need a hole from about 2.5 kHz, at 44.1 or 48 kHz.
+- A breath sensor has to rest at 0.05 or less. From there to about 0.09 there's only hiss, and putting fingers down soon after a bass note can thump, about 30 dB under it. Firmware whose sensor rests that high has to subtract its offset.
+- It only builds for 64-bit processors.

@@ -1,5 +1,6 @@
 """Runs the performer, whose path is in PERFORM, and measures the sound files that it writes."""
 
+import hashlib
 import math
 import os
 import pathlib
@@ -62,6 +63,15 @@ class Perform(unittest.TestCase):
         self.assertEqual(run.returncode, 0)
         self.assertTrue(0.3 < max(map(abs, samples)) / 32767 < 0.6)
         self.assertEqual(set(samples[-4000:]), {0})
+
+    def test_the_demo_is_the_very_file_that_it_was_before_there_was_a_key(self):
+        with tempfile.TemporaryDirectory() as folder:
+            sound = pathlib.Path(folder, "out.wav")
+            self.assertEqual(run_on("phrases/blues.txt", sound).returncode, 0)
+            self.assertEqual(
+                hashlib.sha256(sound.read_bytes()).hexdigest(),
+                "ec81993fd44c84a47517b8ea80b1e72f4ecf3cf50a648f0946b29a6a3048076a",
+            )
 
     def test_unreachable_notes_are_named_and_the_rest_is_played(self):
         run, _, samples = perform("scale 48000 5 440 440.5 20000\nhold 100 0.5 0.5 1\n")

@@ -4,7 +4,7 @@
 
 import ./glide { Level, Pace, level_of }
 import ./hole { Hole }
-import ./tube { Ring, Tube }
+import ./tube { Ring, Tube, ring_size }
 
 // A voice has no heap, so these set its size.
 export const max_notes = 64
@@ -73,7 +73,7 @@ pub fn Layout.position(self, at: NoteIndex) -> F64 {
 type Section { hole: Hole, tube: Tube, sensor: Int } where 0 <= sensor < max_holes
 
 pub type Bore {
-  ring: Ring,
+  ring: Ring<ring_size>,
   barrel: Tube,                    // This runs from the reed to the top hole.
   sections: [Section; max_holes],  // These go from the open end up.
   section_count: Int,

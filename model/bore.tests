@@ -46,7 +46,7 @@ test "a vent is refused if it crowds the last one" {
 }
 
 // The plain version of a bore, in which each tube has a ring to itself.
-type PlainTube { tube: Tube, ring: Ring = Ring() }
+type PlainTube { tube: Tube, ring: Ring<ring_size> = Ring() }
 
 test "tubes that share a ring act as they would with one each, even in the largest bore" {
   lengths = List.filled_by(max_notes, i => max_length - 58.01 * F64(i))

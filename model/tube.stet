@@ -14,17 +14,17 @@ type Slot = Int where 0 <= it < ring_size
 const smear = 0.08
 
 // One buffer holds all the tubes' waves, each in its own run of slots. The runs go round together,
-// so that one move of `head` advances every tube.
-pub type Ring { waves: [F64; ring_size], head: Slot }
+// so that one move of `head` advances every tube. Its size is a power of two, up to `ring_size`.
+pub type Ring<size> { waves: [F64; size], head: Slot }
 
-pub fn Ring.new() -> Ring { Ring { waves: [0.0; ring_size], head: 0 } }
+pub fn Ring.new() -> Ring<size> { Ring { waves: [0.0; size], head: 0 } }
 
-pub inline fn Ring.advance(edit self) { @head = (@head - 1) & (ring_size - 1) }
+pub inline fn Ring.advance(edit self) { @head = (@head - 1) & (size - 1) }
 
 inline fn Ring.index(self, slot: Int) -> Slot {
   require 0 <= slot <= 3 * ring_size
 
-  (@head + slot) & (ring_size - 1)
+  (@head + slot) & (size - 1)
 }
 
 pub type Tube {
@@ -45,6 +45,16 @@ pub fn Tube.unused() -> Tube { Tube {} }
 pub fn Tube.new(near: F64, far: F64, previous: Tube) -> Tube {
   require 0.0 <= near <= 3800.0, 0.0 <= far <= 3800.0, far - near >= 1.01
 
+  first_slot = (previous.first_slot + previous.whole_steps + 2) & (ring_size - 1)
+  var tube = Tube { first_slot }
+  tube.span(near, far, 1.0)
+  tube
+}
+
+// Moves the tube's ends, and stretches it. It keeps the waves that are in it.
+pub inline fn Tube.span(edit self, near: F64, far: F64, factor: Stretch) {
+  require 0.0 <= near <= 3800.0, 0.0 <= far <= 3800.0, far - near >= 1.01
+
   // The walls' filter is late by `lag`, which counts toward the tube's length.
   length = far - near
   variance = smear * smear * length * (far + near)
@@ -52,10 +62,9 @@ pub fn Tube.new(near: F64, far: F64, previous: Tube) -> Tube {
 
   prove 0.0 <= length - lag <= 3900.0
 
-  first_slot = (previous.first_slot + previous.whole_steps + 2) & (ring_size - 1)
-  var tube = Tube { first_slot, rest_delay: length - lag, wall_pace: 1.0 / (1.0 + lag) }
-  tube.stretch(1.0)
-  tube
+  @rest_delay = length - lag
+  @wall_pace = 1.0 / (1.0 + lag)
+  @stretch(factor)
 }
 
 // Only the last tube in a ring has room to be made longer.
@@ -76,12 +85,12 @@ inline fn Tube.tap(edit self, delay: F64, gain: F64) {
 }
 
 // Sends a wave back toward the reed, from the tube's far end.
-pub inline fn Tube.send(self, edit ring: Ring, wave: F64) {
+pub inline fn Tube.send<size>(self, edit ring: Ring<size>, wave: F64) {
   ring.waves[ring.index(@first_slot)] = wave
 }
 
 // Returns the wave that arrives at the tube's near end in this step.
-pub inline fn Tube.receive(edit self, ring: Ring) -> F64 {
+pub inline fn Tube.receive<size>(edit self, ring: Ring<size>) -> F64 {
   newer = ring.waves[ring.index(@first_slot + @whole_steps)]
   older = ring.waves[ring.index(@first_slot + @whole_steps + 1)]
 

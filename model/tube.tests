@@ -1,6 +1,6 @@
 // Sends a pulse into the first of two tubes, and returns what comes out of each.
 fn responses(near: F64, far: F64) -> (List<F64>, List<F64>) {
-  var ring = Ring(), tube = Tube(near, far, Tube.unused())
+  var ring = Ring<ring_size>(), tube = Tube(near, far, Tube.unused())
   var neighbor = Tube(0.0, 5.5, tube), own = List<F64>(), leaked = List<F64>()
   for step in 0..3 * ring_size {
     own.push(tube.receive(ring))
@@ -30,7 +30,7 @@ test "a pulse comes out whole, and late by the tube's length" {
 }
 
 test "a damped tube loses its share of a steady wave, until the damping ends" {
-  var ring = Ring(), tube = Tube(94.0, 100.0, Tube.unused())
+  var ring = Ring<ring_size>(), tube = Tube(94.0, 100.0, Tube.unused())
   before = tube
   tube.damp(0.01)
   ring.waves.fill(1.0)

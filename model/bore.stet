@@ -4,7 +4,8 @@
 
 import ./glide { Level, Pace, level_of }
 import ./hole { Hole }
-import ./tube { Ring, Tube, ring_size }
+import ./register { Register }
+import ./tube { Ring, Stretch, Tube, ring_size }
 
 // A voice has no heap, so these set its size.
 export const max_notes = 64
@@ -34,10 +35,21 @@ const lip_reach = 0.04
 
 pub type NoteIndex = Int where 0 <= it < max_notes
 pub type Length = F64 where min_length <= it <= max_length
+type Node = F64 where 1.3 <= it <= max_length
 type VentCount = Int where 0 <= it <= max_notes
 
 // The opening that sounds a note. That's the open end for the lowest note, and otherwise a hole.
-pub data Vent { note: NoteIndex, length: Length }
+pub data Vent {
+  note: NoteIndex,
+  length: Length,
+  // The sounding length of the upper note that has the same fingering, if there is one.
+  upper_length: Length? = none,
+}
+
+// Returns where the register hole goes for this fingering. With no upper note, it's left untuned.
+fn Vent.node(self) -> Node {
+  if @upper_length is some(length) { length } else { @length / 3.0 }
+}
 
 // The plan of a bore, from its open end up to the reed.
 pub type Layout { pub readonly vents: [Vent; max_notes], pub readonly count: VentCount }
@@ -70,7 +82,7 @@ pub fn Layout.position(self, at: NoteIndex) -> F64 {
 }
 
 // A hole, and the tube that runs from it toward the open end.
-type Section { hole: Hole, tube: Tube, sensor: Int } where 0 <= sensor < max_holes
+type Section { hole: Hole, tube: Tube, sensor: Int, node: Node } where 0 <= sensor < max_holes
 
 pub type Bore {
   ring: Ring<ring_size>,
@@ -79,11 +91,21 @@ pub type Bore {
   section_count: Int,
   resting_damping: F64 = 0.0,
   pub readonly damping: F64 = 0.0,
+  // Only a bore with an upper note has a key, and no other spends any time on its register.
+  pub readonly has_key: Bool = false,
+  pub readonly register: Register,
+  lowest_node: Node = min_length,
 } where 0 <= section_count <= max_holes
 
 pub fn Bore.new() -> Bore {
-  section = Section { hole: Hole.unused(), tube: Tube.unused(), sensor: 0 }
-  Bore { ring: Ring(), barrel: Tube.unused(), sections: [section; max_holes], section_count: 0 }
+  section = Section { hole: Hole.unused(), tube: Tube.unused(), sensor: 0, node: min_length }
+  Bore {
+    ring: Ring(),
+    barrel: Tube.unused(),
+    sections: [section; max_holes],
+    section_count: 0,
+    register: Register(),
+  }
 }
 
 // Makes a silent bore of the given layout, with its holes covered.
@@ -93,13 +115,15 @@ pub fn Bore.of(layout: Layout) -> Bore {
   var bore = Bore(), tube = Tube.unused()
   bore.section_count = layout.count - 1
   bore.resting_damping = resting_loss / layout.vents[0].length
+  bore.has_key = layout.vents[..layout.count].any(vent => vent.upper_length is not none)
+  bore.lowest_node = layout.vents[0].node()
   for at in 1..layout.count {
     vent = layout.vents[at]
     position = layout.position(at)
     prove layout.position(at - 1) - position >= 1.01
     hole = Hole(position, vent.length, length_below: layout.vents[at - 1].length)
     tube = Tube(position, layout.position(at - 1), tube)
-    bore.sections[at - 1] = Section { hole, tube, sensor: vent.note - 1 }
+    bore.sections[at - 1] = Section { hole, tube, sensor: vent.note - 1, node: vent.node() }
   }
 
   bore.barrel = Tube(0.0, layout.position(layout.count - 1), tube)
@@ -125,10 +149,31 @@ pub inline fn Bore.move_fingers(edit self, pace: Pace) {
 }
 
 // A slack reed sweeps more air as it swings, which acts as extra length and flattens the note.
-pub inline fn Bore.fit_lip(edit self, lip: Level) {
+inline fn lip_stretch(lip: Level) -> Stretch {
   factor = 1.0 + lip_reach * (0.5 - lip)
   prove 0.97 <= factor <= 1.03
-  @barrel.stretch(factor)
+  factor
+}
+
+pub inline fn Bore.fit_lip(edit self, lip: Level) { @barrel.stretch(lip_stretch(lip)) }
+
+pub fn Bore.aim_key(edit self, reading: F32) {
+  if @has_key { @register.aim(reading) }
+}
+
+pub inline fn Bore.move_key(edit self, pace: Pace, lip: Level) {
+  @register.move_key(pace, @node(), lip_stretch(lip))
+}
+
+// Returns where the register hole goes for the fingers as they are now. Like the sounding length,
+// that changes in step with each hole's cover.
+inline fn Bore.node(self) -> F64 {
+  var node: F64 = @lowest_node
+  for section in @sections[..@section_count] {
+    node = section.node + section.hole.finger.level * (node - section.node)
+  }
+
+  node
 }
 
 pub inline fn Bore.fit_breath(edit self, breath: Level) {
@@ -143,11 +188,16 @@ pub inline fn Bore.fit_breath(edit self, breath: Level) {
 }
 
 // Begins a step, and returns the wave that arrives at the reed.
-pub inline fn Bore.receive(edit self) -> F64 { round_trip_gain * @barrel.receive(@ring) }
+pub inline fn Bore.receive(edit self) -> F64 {
+  wave = @barrel.receive(@ring)
+  round_trip_gain * if @has_key { @register.receive(wave) } else { wave }
+}
 
 // Ends a step by sending the reed's wave down the bore. Returns the flow out of all the openings.
 pub inline fn Bore.send(edit self, from_reed: F64) -> F64 {
   claim every at in 0..max_holes { @cover(at) == (old self).cover(at) }
+
+  if @has_key { @register.send(from_reed) }
 
   var wave = from_reed, outflow = 0.0, upstream = @barrel
   for at in reverse 0..@section_count {

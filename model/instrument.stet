@@ -35,12 +35,14 @@ pub data Controls {
   lip: F32,
   // 0 is open, and 1 is covered. Note n of the scale has the first n holes open.
   covers: [F32; max_holes],
+  // The register key. 0 is up, and 1 is down. It does nothing unless an upper note is in tune.
+  key: F32 = 0.0,
 }
 
 // Returns the readings that play a note of the scale at half breath, with a neutral lip. Those are
 // what the note is tuned for.
 pub fn Controls.for_note(note: NoteIndex) -> Controls {
-  claim result.breath == 0.5 and result.lip == 0.5
+  claim result.breath == 0.5 and result.lip == 0.5 and result.key == 0.0
   claim every hole, cover in result.covers {
     cover == if hole < note { 0.0 } else { 1.0 }
   }
@@ -142,6 +144,7 @@ pub fn Instrument.aim(edit self, controls: Controls) {
   @breath.aim(breath_of(controls.breath))
   if level_of(controls.lip) is some(lip) { @lip.aim(lip) }
   @bore.aim_fingers(controls.covers)
+  @bore.aim_key(controls.key)
 }
 
 pub fn Instrument.next_sample(edit self) -> F32 {
@@ -156,6 +159,10 @@ pub fn Instrument.next_sample(edit self) -> F32 {
   @bore.fit_breath(@breath.level)
   @bore.fit_lip(@lip.level)
   @bore.move_fingers(@pace)
+  if @bore.has_key {
+    @bore.move_key(@pace, @lip.level)
+    @output.fit_key(@bore.register.key.level)
+  }
 
   breath = @breath.level
   embouchure = Embouchure(breath, @lip.level)

@@ -1,4 +1,4 @@
-import ./bore { Vent }
+import ./bore { Length, Vent }
 import ./pitch { PitchMeter, cents_between }
 
 const rate = 48_000
@@ -94,4 +94,29 @@ test "a broken lip or finger sensor leaves the note as it was" {
   expect before.hz is some(first)
     and after.hz is some(second)
     and cents_between(first, second).abs() < 0.2
+}
+
+// Returns those two notes with an upper one for the first, which is well short of a twelfth.
+fn with_upper_note() -> Instrument {
+  var layout = Layout()
+  upper_length = Length.of(ideal_length(630.0, rate))
+  expect layout.add(Vent { note: 0, length: ideal_length(220.0, rate), upper_length })
+  expect layout.add(Vent { note: 1, length: ideal_length(246.94, rate) })
+  Instrument.of(layout, rate)
+}
+
+test "the key overblows to the upper note, or else to the twelfth, and comes back down" {
+  var instrument = with_upper_note()
+  (note, lower, upper) = each((0, 220.0, 630.0), (1, 246.94, 740.82))
+  for (key, hz) in [(F32(0.0), lower), (F32(1.0), upper), (F32(0.0), lower)] {
+    expect instrument.play(Controls { ..Controls.for_note(note), key }).hz is some(heard)
+      and cents_between(hz, heard).abs() < 10.0
+  }
+}
+
+test "a key that's up, or that has no upper note, changes no sample" {
+  var plain = two_notes(), keyed = with_upper_note()
+  plain.aim(Controls { ..Controls.for_note(1), key: 1.0 })
+  keyed.aim(Controls { ..Controls.for_note(1), key: 0.05 })
+  for _ in 0..rate / 5 { expect keyed.next_sample() == plain.next_sample() }
 }

@@ -1,6 +1,7 @@
 // Turns the flow that leaves the bore into the samples that reach her ears.
 
 import math { pi, tau }
+import ./glide { Level }
 
 // No sample is ever farther from zero than this. The hardest breath peaks at about 0.5.
 export const ceiling: F32 = 0.75
@@ -28,20 +29,35 @@ inline fn LowPass.filter(edit self, input: F64) -> F64 {
   low
 }
 
-pub type Output { radiation_pace: F64, slow_flow: F64, first: LowPass, second: LowPass, sound: F64 }
+pub type Output {
+  lower_pace: F64,
+  radiation_pace: F64,
+  slow_flow: F64,
+  first: LowPass,
+  second: LowPass,
+  sound: F64,
+}
 
 // The openings radiate what's above `radiation_hz` well, and what's below it poorly.
 pub fn Output.new(radiation_hz: F64, sample_rate: F64, step_rate: F64) -> Output {
   // Together, the two filters are a Butterworth that removes what the sample rate can't carry.
   cutoff = min(0.35 * sample_rate, highest_cutoff_hz) / step_rate
+  radiation_pace = 1.0 - (-tau * radiation_hz / step_rate).exp()
 
   Output {
-    radiation_pace: 1.0 - (-tau * radiation_hz / step_rate).exp(),
+    lower_pace: radiation_pace,
+    radiation_pace,
     slow_flow: 0.0,
     first: LowPass(cutoff, damping: 1.847759),
     second: LowPass(cutoff, damping: 0.765367),
     sound: 0.0,
   }
+}
+
+// The key raises `radiation_hz` by an octave, so that an upper note is about as loud as its
+// partner.
+pub inline fn Output.fit_key(edit self, key: Level) {
+  @radiation_pace = @lower_pace * (1.0 + key * (1.0 - @lower_pace))
 }
 
 // Takes one step's flow.

@@ -21,8 +21,7 @@ const press_reading = 0.6
 // The hole opens over this share of the key's travel. With more, the note dips as the key moves.
 const opening_travel = 0.2
 
-// Half a ring reaches every node. It cuts short only the slide of the lowest octave that fits a
-// bore.
+// Half a ring reaches every node. Only in a bore's lowest octave does it cut the slide short.
 const register_ring_size = 2048
 const longest_slide = 2000.0
 

@@ -5,7 +5,7 @@
 
 // Firmware has little stack, so setup has to build its instruments inside the voice.
 _Static_assert(reed_stet_own_stack < 8192, "a call needs too much stack");
-_Static_assert(sizeof(reed_Voice) < 42500, "a voice is larger than README.md says");
+_Static_assert(sizeof(reed_Voice) < 59500, "a voice is larger than README.md says");
 
 static void check_tuning_and_swell(int note) {
   static const float breaths[] = {0.2, 0.3, 0.5, 0.7, 1};

@@ -6,10 +6,17 @@ must not panic
 
 import ./model/bore { max_notes }
 import ./model/instrument { Controls, Instrument, SampleRate }
-import ./model/tuner { Note, is_honest, tune }
+import ./model/tuner { Note, fingering, is_honest, tune }
 
 // Why a voice couldn't be set up. An Int is the position of the note in the scale.
-pub type Problem = bad_sample_rate | empty_scale | too_many_notes | bad_pitch(Int) | not_rising(Int)
+pub type Problem =
+  | bad_sample_rate
+  | empty_scale
+  | too_many_notes
+  | bad_pitch(Int)
+  | not_rising(Int)
+  // The lower register has to have from half of the scale's notes to all of them.
+  | bad_lower_count
 
 // What became of a scale.
 pub data Tuning {
@@ -24,20 +31,54 @@ pub type Voice { instrument: Instrument, is_playable: Bool }
 // Makes a voice, which is silent until it's set up.
 export fn Voice.new() -> Voice { Voice { instrument: Instrument(), is_playable: false } }
 
-// Places the holes for a scale, which is a rising list of pitches in hertz, and leaves the voice at
-// rest. It plays and listens to each note, which is too slow for an audio callback.
-export fn Voice.set_up(edit self, sample_rate: Int, scale: [F64]) -> Tuning fails Problem {
-  spec is_usable = 8000 <= sample_rate <= 192_000
+spec fn is_usable(sample_rate: Int, scale: [F64]) -> Bool {
+  8000 <= sample_rate <= 192_000
     and 1 <= scale.size <= 64
     and scale.all(hz => hz.is_finite() and hz > 0.0)
     and every at in 1..scale.size { scale[at - 1] < scale[at] }
+}
 
-  claim succeeds == is_usable
+// Places the holes for a scale, which is a rising list of pitches in hertz, and leaves the voice at
+// rest. It plays and listens to each note, which is too slow for an audio callback.
+export fn Voice.set_up(edit self, sample_rate: Int, scale: [F64]) -> Tuning fails Problem {
+  claim succeeds == is_usable(sample_rate, scale)
 
   // Each note is in tune on the instrument that's left in the voice, or is named as unreachable.
   claim if succeeds {
     every at in 0..scale.size {
-      is_honest(result.notes[at], @instrument, at, scale[at], sample_rate)
+      is_honest(result.notes[at], @instrument, Controls.for_note(at), scale[at], sample_rate)
+    }
+  }
+
+  claim if succeeds {
+    every at in scale.size..64 { result.notes[at] is :not_in_scale }
+  }
+
+  claim if succeeds {
+    result.unreachable_count == result.notes.count(note => note is :unreachable(_))
+      and @is_playable == result.notes.any(note => note is :in_tune(_))
+  }
+
+  claim if fails { identical(self, old self) }
+  claim never allocates
+  claim terminates
+
+  @set_up_registers(sample_rate, scale, lower_count: scale.size)
+}
+
+// Sets up as `set_up` does, but only the first `lower_count` notes get holes. Note
+// `lower_count + j` is fingered like its partner, note j, with the register key down.
+export fn Voice.set_up_registers(
+  edit self,
+  sample_rate: Int,
+  scale: [F64],
+  lower_count: Int,
+) -> Tuning fails Problem {
+  claim succeeds == (is_usable(sample_rate, scale) and lower_count <= scale.size <= 2 * lower_count)
+
+  claim if succeeds {
+    every at in 0..scale.size {
+      is_honest(result.notes[at], @instrument, fingering(at, lower_count), scale[at], sample_rate)
     }
   }
 
@@ -62,7 +103,9 @@ export fn Voice.set_up(edit self, sample_rate: Int, scale: [F64]) -> Tuning fail
     if at > 0 and hz <= scale[at - 1] { fail :not_rising(at) }
   }
 
-  notes = tune(edit @instrument, scale, rate)
+  if not (scale.size.ceil_div(2) <= lower_count <= scale.size) { fail :bad_lower_count }
+
+  notes = tune(edit @instrument, scale, lower_count, rate)
   @is_playable = notes.any(note => note is :in_tune(_))
   Tuning { unreachable_count: notes.count(note => note is :unreachable(_)), notes }
 }

@@ -78,3 +78,33 @@ test "no readings drive the sound up to the ceiling" (readings: List<Reading>) {
     expect voice.play(controls, reading.size).all(sample => sample.abs() < 0.75)
   }
 }
+
+const six_notes: List<F64> = [200.0, 225.0, 250.0, 600.0, 730.0, 760.0]
+
+test "a bad size for the lower register is refused last, and the note goes on" {
+  var voice = voice_for(triad)
+  _ = voice.play(Controls.for_note(1), 3000)
+  var untouched = copy voice
+  for lower_count in [Int.min_value(), -1, 0, 2, 7, Int.max_value()] {
+    expect voice.set_up_registers(48_000, six_notes, lower_count) fails :bad_lower_count
+  }
+
+  expect voice.set_up_registers(48_000, triad, 1) fails :bad_lower_count
+  expect voice.set_up_registers(7999, six_notes, 0) fails :bad_sample_rate
+  expect voice.set_up_registers(48_000, [], 1) fails :empty_scale
+  expect voice.set_up_registers(48_000, [220.0, 110.0], 0) fails :not_rising(1)
+  expect voice.play(Controls.for_note(1), 3000) == untouched.play(Controls.for_note(1), 3000)
+}
+
+test "with no upper note in reach, it's the plain voice whatever the key reads" {
+  lower_count = each(4, 6)
+  var keyed = Voice(), plain = Voice()
+  tuning = keyed.set_up_registers(48_000, six_notes, lower_count)
+  expected = plain.set_up(48_000, six_notes[..lower_count])
+  expect tuning.unreachable_count == 6 - lower_count
+  expect tuning.notes[..lower_count] == expected.notes[..lower_count]
+  for key in [F32(1.0), 0.5, F32.nan(), 0.0] {
+    expect keyed.play(Controls { ..Controls.for_note(1), key }, 2000)
+      == plain.play(Controls.for_note(1), 2000)
+  }
+}

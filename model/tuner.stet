@@ -17,6 +17,9 @@ const last_round_cents = 0.75 * tolerance_cents
 // A note that's this far off is a squeak, which moving its hole wouldn't mend.
 const squeak_cents = 400.0
 
+// An upper note may be this far from three times its partner's pitch.
+const twelfth_reach_cents = 120.0
+
 // Why a note can't be reached.
 pub type Reason =
   // Its bore wouldn't fit in a voice's memory.
@@ -29,21 +32,45 @@ pub type Reason =
   | no_tone
   // It sounded, but couldn't be brought into tune.
   | out_of_tune
+  // It's an upper note, and the lower one with its fingering is unreachable.
+  | no_partner
+  // It's an upper note, and is over 120 cents from three times its partner's pitch.
+  | not_a_twelfth
 
 // A note as it was heard on the finished instrument.
 pub data Placed {
   hz: F64,
   // How far that is above the scale's pitch.
   cents: F64,
-  // The distance from the reed to the note's hole, or for the lowest note to the open end.
+  // The distance from the reed to the note's hole, or for the lowest note to the open end. An upper
+  // note gives its partner's.
   meters: F64,
 }
 
 pub type Note = not_in_scale | in_tune(Placed) | unreachable(Reason)
 
+pub type NoteCount = Int where 0 <= it <= max_notes
+
+// Returns the note whose vent sounds this one, which for an upper note is its partner.
+fn fingered_as(note: NoteIndex, lower_count: NoteCount) -> NoteIndex {
+  if note < lower_count { note } else { note - lower_count }
+}
+
+// Returns the readings that a note of either register is tuned for.
+pub fn fingering(note: NoteIndex, lower_count: NoteCount) -> Controls {
+  key: F32 = if note < lower_count { 0.0 } else { 1.0 }
+  Controls { ..Controls.for_note(fingered_as(note, lower_count)), key }
+}
+
 // The tuner's work so far. A note is in the layout unless it has been given up as unreachable.
-type Tuner { scale: [F64], rate: SampleRate, lengths: [F64; max_notes], notes: [Note; max_notes] }
-  where scale.size <= max_notes
+type Tuner {
+  scale: [F64],
+  // The notes from here on are the upper register.
+  lower_count: NoteCount,
+  rate: SampleRate,
+  lengths: [F64; max_notes],
+  notes: [Note; max_notes],
+} where lower_count <= scale.size <= max_notes and scale.size <= 2 * lower_count
   claim every note in @scale.size..max_notes { @notes[note] is :not_in_scale }
 
 fn Tuner.notes_left(self) -> Int { @notes.count(note => note is not :unreachable(_)) }
@@ -53,11 +80,11 @@ fn Tuner.notes_left(self) -> Int { @notes.count(note => note is not :unreachable
 pub spec fn is_true_report(
   report: Placed,
   instrument: Instrument,
-  note: NoteIndex,
+  controls: Controls,
   wanted_hz: F64,
   rate: SampleRate,
 ) -> Bool {
-  pitch_of(instrument, note, wanted_hz, rate) == report.hz
+  pitch_of(instrument, controls, wanted_hz, rate) == report.hz
     and report.cents == 1200.0 * (report.hz / wanted_hz).log2()
 }
 
@@ -65,25 +92,30 @@ pub spec fn is_true_report(
 pub spec fn is_honest(
   verdict: Note,
   instrument: Instrument,
-  note: NoteIndex,
+  controls: Controls,
   wanted_hz: F64,
   rate: SampleRate,
 ) -> Bool {
   match verdict {
     :in_tune(report) =>
-      is_true_report(report, instrument, note, wanted_hz, rate) and report.cents.abs() <= 2.0
+      is_true_report(report, instrument, controls, wanted_hz, rate) and report.cents.abs() <= 2.0
     :unreachable(_) => true
     :not_in_scale => false
   }
 }
 
 // What `listen` would hear. Only claims call this, as the copy is too large for a small stack.
-fn pitch_of(instrument: Instrument, note: NoteIndex, expected_hz: F64, rate: SampleRate) -> F64? {
+fn pitch_of(
+  instrument: Instrument,
+  controls: Controls,
+  expected_hz: F64,
+  rate: SampleRate,
+) -> F64? {
   claim never panics
   claim terminates
 
   var played = copy instrument
-  listen(edit played, note, expected_hz, rate)
+  listen(edit played, controls, expected_hz, rate)
 }
 
 spec fn Tuner.is_given_up(self, note: Int) -> Bool { @notes[note] is :unreachable(_) }
@@ -92,64 +124,95 @@ spec fn has_vent(layout: Layout, note: Int) -> Bool {
   any at in 0..layout.count { layout.vents[at].note == note }
 }
 
-// The layout has a vent for each note that hasn't been given up, and for no other.
+// The layout has a vent for each note that hasn't been given up, and for no other. An upper note's
+// vent is its partner's.
 spec fn Tuner.is_laid_out(self, layout: Layout) -> Bool {
   (every at in 0..layout.count {
-    layout.vents[at].note < @scale.size and not @is_given_up(layout.vents[at].note)
-  }) and every note in 0..@scale.size { @is_given_up(note) or has_vent(layout, note) }
+    layout.vents[at].note < @lower_count and not @is_given_up(layout.vents[at].note)
+  })
+    and every note in 0..@scale.size {
+      @is_given_up(note) or has_vent(layout, fingered_as(note, @lower_count))
+    }
 }
 
 spec fn Tuner.is_honest_on(self, layout: Layout, note: NoteIndex) -> Bool {
   layout.count > 0
     and note < @scale.size
-    and is_honest(@notes[note], Instrument.of(layout, @rate), note, @scale[note], @rate)
+    and is_honest(
+      @notes[note],
+      Instrument.of(layout, @rate),
+      fingering(note, @lower_count),
+      @scale[note],
+      @rate,
+    )
 }
 
 spec fn Tuner.is_honest_about(self, instrument: Instrument) -> Bool {
   every note in 0..@scale.size {
-    is_honest(@notes[note], instrument, note, @scale[note], @rate)
+    is_honest(@notes[note], instrument, fingering(note, @lower_count), @scale[note], @rate)
   }
 }
 
 // Builds the instrument for a scale, and returns what became of each note. The instrument is only
 // playable if some note is in tune.
-pub fn tune(edit instrument: Instrument, scale: [F64], rate: SampleRate) -> [Note; max_notes] {
-  require scale.size <= max_notes
-  claim every note in 0..scale.size { is_honest(result[note], instrument, note, scale[note], rate) }
-  claim every note in scale.size..max_notes { result[note] is :not_in_scale }
-
-  var tuner = Tuner { scale, rate, lengths: [0.0; max_notes], notes: [:not_in_scale; max_notes] }
-  for note, hz in scale {
-    if hz > F64(rate) / 4.0 { tuner.notes[note] = :unreachable(:too_high) }
+pub fn tune(
+  edit instrument: Instrument,
+  scale: [F64],
+  lower_count: NoteCount,
+  rate: SampleRate,
+) -> [Note; max_notes] {
+  require lower_count <= scale.size <= max_notes, scale.size <= 2 * lower_count
+  claim every note in 0..scale.size {
+    is_honest(result[note], instrument, fingering(note, lower_count), scale[note], rate)
   }
 
-  tuner.build(edit instrument)
+  claim every note in scale.size..max_notes { result[note] is :not_in_scale }
+
+  // The lower register is finished first, as if there were no other.
+  var tuner = Tuner {
+    scale: scale[..lower_count],
+    lower_count,
+    rate,
+    lengths: [0.0; max_notes],
+    notes: [:not_in_scale; max_notes],
+  }
+
+  tuner.build(edit instrument, first: 0)
 
   // A note can be crowded out by one that's later given up itself. It then gets another try, and so
   // do the crowded notes above it, whose neighbors may change in turn.
-  for note in 1..scale.size {
+  for note in 1..lower_count {
     if not tuner.has_been_left_room(note) { continue }
-    for above in note..scale.size {
+    for above in note..lower_count {
       if tuner.notes[above] is :unreachable(:too_close) { tuner.notes[above] = :not_in_scale }
     }
 
-    tuner.build(edit instrument)
+    tuner.build(edit instrument, first: 0)
+  }
+
+  if lower_count < scale.size {
+    tuner.scale = scale
+    tuner.build(edit instrument, first: lower_count)
   }
 
   tuner.notes
 }
 
-// Builds and tunes an instrument from the start, for the notes that haven't been given up.
-fn Tuner.build(edit self, edit instrument: Instrument) {
+// Builds an instrument for the notes that haven't been given up. Those from `first` on are tuned
+// from the start, and those before it keep their holes.
+fn Tuner.build(edit self, edit instrument: Instrument, first: NoteCount) {
   claim @is_honest_about(instrument)
 
-  for note, hz in @scale { @lengths[note] = ideal_length(hz, @rate) }
+  for note in first..@scale.size {
+    @lengths[note] = ideal_length(@scale[note], @rate)
+    if @scale[note] > F64(@rate) / 4.0 { @notes[note] = :unreachable(:too_high) }
+  }
 
   // Giving up a note changes the bore, so the others are tuned again before they're judged.
   loop {
     decreases @notes_left()
 
-    tuned_count = @settle(edit instrument)
+    tuned_count = @settle(edit instrument, first)
     layout = @lay_out()
     if @notes_left() == tuned_count and @audition(edit instrument, layout) {
       if layout.count > 0 { instrument = Instrument.of(layout, @rate) }
@@ -176,42 +239,79 @@ fn Tuner.lay_out(edit self) -> Layout {
   claim @notes_left() <= (old self).notes_left()
 
   var layout = Layout()
-  for note in 0..@scale.size {
+  for note in 0..@lower_count {
     if @notes[note] is :unreachable(_) { continue }
 
     if Length.of(@lengths[note]) is some(length) {
-      if not layout.add(Vent { note, length }) { @notes[note] = :unreachable(:too_close) }
+      vent = Vent { note, length, upper_length: @upper_length(note) }
+      if not layout.add(vent) { @notes[note] = :unreachable(:too_close) }
     } else {
-      @notes[note] = :unreachable(if @lengths[note] > max_length { :too_low } else { :too_high })
+      @notes[note] = :unreachable(misfit(@lengths[note]))
     }
+  }
+
+  for note in @lower_count..@scale.size {
+    if @upper_obstacle(note) is some(reason) { @notes[note] = :unreachable(reason) }
   }
 
   layout
 }
 
+// Says what's wrong with a length that no bore can have.
+fn misfit(length: F64) -> Reason {
+  if length > max_length { :too_low } else { :too_high }
+}
+
+fn Tuner.upper_length(self, partner: NoteIndex) -> Length? {
+  note = partner + @lower_count
+  if note >= @scale.size or @notes[note] is :unreachable(_) or @upper_obstacle(note) is not none {
+    return none
+  }
+
+  Length.of(@lengths[note])
+}
+
+// Returns the first reason, if any, that rules an upper note out without its being played.
+fn Tuner.upper_obstacle(self, note: NoteIndex) -> Reason? {
+  require @lower_count <= note < @scale.size
+
+  partner = note - @lower_count
+  if @notes[partner] is :unreachable(_) { return :no_partner }
+  if cents_between(3.0 * @scale[partner], @scale[note]).abs() > twelfth_reach_cents {
+    return :not_a_twelfth
+  }
+
+  if Length.of(@lengths[note]) is none { misfit(@lengths[note]) } else { none }
+}
+
 // Moves the holes until they hardly need it. Returns how many notes the last round's bore had.
-fn Tuner.settle(edit self, edit instrument: Instrument) -> Int {
+fn Tuner.settle(edit self, edit instrument: Instrument, first: NoteCount) -> Int {
   claim @notes_left() <= result <= (old self).notes_left()
 
   var count = @notes_left()
   for _ in 0..most_rounds {
     layout = @lay_out()
     count = @notes_left()
-    if @move_holes(edit instrument, layout) <= last_round_cents { break }
+    if @move_holes(edit instrument, layout, first) <= last_round_cents { break }
   }
 
   count
 }
 
-// Corrects each note's length by what's heard. Returns the largest correction, in cents.
-fn Tuner.move_holes(edit self, edit instrument: Instrument, layout: Layout) -> F64 {
+// Corrects the lengths from `first` on by what's heard. Returns the largest correction, in cents.
+fn Tuner.move_holes(
+  edit self,
+  edit instrument: Instrument,
+  layout: Layout,
+  first: NoteCount,
+) -> F64 {
   proved require @is_laid_out(layout)
   claim @notes_left() <= (old self).notes_left()
 
   var largest = 0.0
-  for at in 0..layout.count {
-    note = layout.vents[at].note
-    if @hear(edit instrument, layout, at, squeak_cents) is some(heard) {
+  for note in first..@scale.size {
+    if @notes[note] is :unreachable(_) { continue }
+    if @hear(edit instrument, layout, note, squeak_cents) is some(heard) {
       @lengths[note] *= heard.hz / @scale[note]
       largest = max(largest, heard.cents.abs())
     }
@@ -227,17 +327,17 @@ fn Tuner.audition(edit self, edit instrument: Instrument, layout: Layout) -> Boo
   claim every note in 0..@scale.size { @is_given_up(note) or @is_honest_on(layout, note) }
 
   var has_passed = true
-  for at in 0..layout.count {
+  for note in 0..@scale.size {
     invariant @notes_left() + (if has_passed { 0 } else { 1 }) <= (old self).notes_left()
-    invariant every later in at..layout.count { not @is_given_up(layout.vents[later].note) }
-    invariant every note in 0..@scale.size {
-      if (old self).is_given_up(note) { @is_given_up(note) }
+    invariant every other in 0..@scale.size {
+      if (old self).is_given_up(other) { @is_given_up(other) }
     }
 
-    invariant every done in 0..at { @is_honest_on(layout, layout.vents[done].note) }
+    invariant every done in 0..note { @is_given_up(done) or @is_honest_on(layout, done) }
 
-    match @hear(edit instrument, layout, at, tolerance_cents) {
-      some(heard) => @notes[layout.vents[at].note] = :in_tune(heard)
+    if @notes[note] is :unreachable(_) { continue }
+    match @hear(edit instrument, layout, note, tolerance_cents) {
+      some(heard) => @notes[note] = :in_tune(heard)
       none => has_passed = false
     }
   }
@@ -245,37 +345,44 @@ fn Tuner.audition(edit self, edit instrument: Instrument, layout: Layout) -> Boo
   has_passed
 }
 
-// Plays one vent's note from rest. If it isn't within `limit` cents, gives it up and returns none.
+// Plays one note from rest. If it isn't within `limit` cents, gives it up and returns none.
 fn Tuner.hear(
   edit self,
   edit instrument: Instrument,
   layout: Layout,
-  at: NoteIndex,
+  note: NoteIndex,
   limit: F64,
 ) -> Placed? {
-  require at < layout.count, layout.vents[at].note < @scale.size
-  spec vent = layout.vents[at]
-  claim every note in 0..max_notes {
-    if note == vent.note and result is none {
-      @is_given_up(note)
+  require note < @scale.size
+  proved require has_vent(layout, fingered_as(note, @lower_count))
+  claim every other in 0..max_notes {
+    if other == note and result is none {
+      @is_given_up(other)
     } else {
-      identical(@notes[note], old @notes[note])
+      identical(@notes[other], old @notes[other])
     }
   }
 
-  claim if result is none and not (old self).is_given_up(vent.note) {
+  claim if result is none and not (old self).is_given_up(note) {
     @notes_left() < (old self).notes_left()
   }
 
   claim if result is not none { identical(@notes, old @notes) }
   claim if result is some(heard) {
-    is_true_report(heard, Instrument.of(layout, @rate), vent.note, @scale[vent.note], @rate)
-      and heard.cents.abs() <= limit
+    is_true_report(
+      heard,
+      Instrument.of(layout, @rate),
+      fingering(note, @lower_count),
+      @scale[note],
+      @rate,
+    ) and heard.cents.abs() <= limit
   }
 
-  note = layout.vents[at].note
+  fingered = fingered_as(note, @lower_count)
+  at = layout.vents[..layout.count].find_where(vent => vent.note == fingered)
+    else panic("it has a vent")
   instrument = Instrument.of(layout, @rate)
-  hz = listen(edit instrument, note, @scale[note], @rate) else {
+  hz = listen(edit instrument, fingering(note, @lower_count), @scale[note], @rate) else {
     @notes[note] = :unreachable(:no_tone)
     return none
   }
@@ -292,7 +399,7 @@ fn Tuner.hear(
 // Returns the pitch of the samples that the firmware would get for a note's fingering.
 fn listen(
   edit instrument: Instrument,
-  note: NoteIndex,
+  controls: Controls,
   expected_hz: F64,
   rate: SampleRate,
 ) -> F64? {
@@ -302,7 +409,7 @@ fn listen(
   sample_count = try (start + 0.04 * F64(rate) + 12.0 * period).to_int()
 
   var meter = PitchMeter(period, start)
-  instrument.aim(Controls.for_note(note))
+  instrument.aim(controls)
   for _ in 0..sample_count { meter.hear(instrument.next_sample()) }
   F64(rate) / try meter.period()
 }

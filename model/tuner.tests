@@ -1,6 +1,14 @@
 fn tuned(scale: [F64], rate: SampleRate = 48_000) -> List<Note> {
+  tuned_in_registers(scale, scale.size, rate)
+}
+
+fn tuned_in_registers(
+  scale: [F64],
+  lower_count: NoteCount,
+  rate: SampleRate = 48_000,
+) -> List<Note> {
   var instrument = Instrument()
-  notes = tune(edit instrument, scale, rate)
+  notes = tune(edit instrument, scale, lower_count, rate)
   expect notes[scale.size..].all(note => note is :not_in_scale)
   copy notes[..scale.size]
 }
@@ -80,9 +88,54 @@ test "the audition goes by the sound, and gives up a note whose bore is wrong" {
   (bore_hz, reason) = each((111.0, Reason.out_of_tune), (330.0, :out_of_tune), (9000.0, :no_tone))
   scale = [110.0]
   lengths = [ideal_length(bore_hz, 48_000); max_notes]
-  var tuner = Tuner { scale, rate: 48_000, lengths, notes: [:not_in_scale; max_notes] }
+  var tuner = Tuner {
+    scale,
+    lower_count: 1,
+    rate: 48_000,
+    lengths,
+    notes: [:not_in_scale; max_notes],
+  }
+
   var instrument = Instrument()
   layout = tuner.lay_out()
   expect not tuner.audition(edit instrument, layout)
   expect tuner.notes[0] == :unreachable(reason)
+}
+
+test "an upper note is tuned to the scale's pitch, on its partner's hole" {
+  scale = [200.0, 225.0, 250.0, 600.0, each(630.0, 720.0, 723.4), 760.0]
+  notes = tuned_in_registers(scale, 3)
+  expect notes[..3] == tuned(scale[..3])
+  for note in 3..6 {
+    expect (placed(notes[note]).hz / scale[note]).is_near(1.0, 0.0003)
+    expect placed(notes[note]).meters == placed(notes[note - 3]).meters
+  }
+}
+
+test "an upper note that's over 120 cents from the twelfth is given up" {
+  notes = tuned_in_registers([200.0, 225.0, 250.0, 600.0, each(629.7, 723.5, 730.0), 760.0], 3)
+  expect notes[4] == :unreachable(:not_a_twelfth)
+  expect notes.count(note => note is :in_tune(_)) == 5
+}
+
+test "an upper note with no partner says so, although it's no twelfth either" {
+  notes = tuned_in_registers([5.0, 220.0, 247.0, 400.0, 660.0, 741.0], 3)
+  expect notes[0] == :unreachable(:too_low) and notes[3] == :unreachable(:no_partner)
+  expect notes.count(note => note is :in_tune(_)) == 4
+}
+
+test "an upper note is only called too high if neither of its own reasons applies" {
+  (partner, upper, rate, reason) = each(
+    (2100.0, 6300.0, 8000, Reason.no_partner),
+    (700.0, 3000.0, 8000, :not_a_twelfth),
+    (700.0, 2100.0, 8000, :too_high),
+    (3950.0, 11_850.0, 48_000, :too_high),
+  )
+
+  expect tuned_in_registers([partner, upper], 1, rate)[1] == :unreachable(reason)
+}
+
+test "an upper note has no hole of its own to be crowded out" {
+  notes = tuned_in_registers([1000.0, 1059.5, 2999.0, 3000.0, 3001.0], 3)
+  expect notes.all(note => note is :in_tune(_))
 }

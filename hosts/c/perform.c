@@ -1,10 +1,12 @@
 // Stands in for the firmware: performs a scripted phrase into a WAV file.
 //
 // A script has one command on each line, and # starts a comment.
-//   scale RATE HZ HZ ...           sets the voice up, and has to come first
-//   hold MS BREATH LIP FINGERS     jumps to these readings, and holds them
-//   ramp MS BREATH LIP FINGERS     moves evenly to these readings
+//   scale RATE HZ HZ ...               sets the voice up, and has to come first
+//   registers RATE L HZ HZ ...         in place of scale, with L notes in the lower register
+//   hold MS BREATH LIP FINGERS [KEY]   jumps to these readings, and holds them
+//   ramp MS BREATH LIP FINGERS [KEY]   moves evenly to these readings
 // FINGERS is how many holes are open. 2 plays note 2, and 2.5 half covers the next hole.
+// KEY is the register key, which is 0 (up) if it's left out. With 1 (down), 2 plays note L + 2.
 
 #include "reed.h"
 #include <math.h>
@@ -17,7 +19,7 @@ enum { block_size = 32, header_size = 44 };
 // A WAV file's sizes have 32 bits, and each sample takes two bytes.
 static const double most_samples = (UINT32_MAX - header_size) / 2;
 
-typedef struct { double breath, lip, fingers; } Pose;
+typedef struct { double breath, lip, fingers, key; } Pose;
 
 static reed_Voice voice;
 static long rate;
@@ -64,14 +66,17 @@ static size_t read_numbers(double *numbers, size_t room) {
   return count;
 }
 
+static bool is_whole(double number) { return fabs(number) < 1e9 && number == floor(number); }
+
 // Sets the voice up and prints its report. Returns whether every note is in tune.
-static bool set_up(void) {
+static bool set_up(bool has_registers) {
   static const char *const problems[] = {
     [reed_Problem_bad_sample_rate] = "the sample rate is out of range",
     [reed_Problem_empty_scale] = "the scale has no notes",
     [reed_Problem_too_many_notes] = "the scale has too many notes",
     [reed_Problem_bad_pitch] = "a pitch isn't a positive number",
     [reed_Problem_not_rising] = "the scale has to rise",
+    [reed_Problem_bad_lower_count] = "the lower register needs from half of the notes to all of them",
   };
   static const char *const reasons[] = {
     [reed_Reason_too_low] = "too low",
@@ -79,16 +84,21 @@ static bool set_up(void) {
     [reed_Reason_too_close] = "too close to the note below",
     [reed_Reason_no_tone] = "no steady tone",
     [reed_Reason_out_of_tune] = "stays out of tune",
+    [reed_Reason_no_partner] = "its partner in the lower register is unreachable",
+    [reed_Reason_not_a_twelfth] = "too far from a twelfth above its partner",
   };
 
-  double numbers[1 + reed_max_notes];
-  size_t count = read_numbers(numbers, 1 + reed_max_notes);
-  if (count == 0 || !(fabs(numbers[0]) < 1e9) || numbers[0] != floor(numbers[0]))
-    refuse("expected a sample rate");
+  double numbers[2 + reed_max_notes];
+  size_t first_pitch = has_registers ? 2 : 1;
+  size_t count = read_numbers(numbers, first_pitch + reed_max_notes);
+  if (count == 0 || !is_whole(numbers[0])) refuse("expected a sample rate");
+  if (has_registers && (count == 1 || !is_whole(numbers[1]))) refuse("expected a count of lower notes");
   rate = (long)numbers[0];
 
-  reed_F64Slice scale = {numbers + 1, count - 1};
-  reed_TuningOrProblem tuning = reed_Voice_set_up(&voice, rate, scale);
+  reed_F64Slice scale = {numbers + first_pitch, count - first_pitch};
+  reed_TuningOrProblem tuning = has_registers
+    ? reed_Voice_set_up_registers(&voice, rate, scale, (int64_t)numbers[1])
+    : reed_Voice_set_up(&voice, rate, scale);
   if (tuning.kind == reed_TuningOrProblem_failed) refuse(problems[tuning.failed.kind]);
 
   for (size_t i = 0; i < scale.size; i++) {
@@ -107,17 +117,18 @@ static double between(double from, double to, double share) {
 }
 
 static void perform(FILE *samples, Pose *pose, bool is_ramp) {
-  double numbers[4];
-  if (read_numbers(numbers, 4) != 4) refuse("expected MS BREATH LIP FINGERS");
+  double numbers[5] = {0};
+  if (read_numbers(numbers, 5) < 4) refuse("expected MS BREATH LIP FINGERS");
   double length = round(numbers[0] * rate / 1000);
   if (!(length >= 0 && length <= most_samples - samples_written)) refuse("that length won't fit");
-  Pose goal = {numbers[1], numbers[2], numbers[3]};
+  Pose goal = {numbers[1], numbers[2], numbers[3], numbers[4]};
 
   for (double done = 0; done < length; done += block_size) {
     size_t size = (size_t)fmin(block_size, length - done);
     double share = is_ramp ? (done + size) / length : 1;
     reed_Controls controls = {.breath = between(pose->breath, goal.breath, share),
-                              .lip = between(pose->lip, goal.lip, share)};
+                              .lip = between(pose->lip, goal.lip, share),
+                              .key = between(pose->key, goal.key, share)};
 
     // The library takes anything over 1 as covered, and anything under 0 as open.
     double fingers = between(pose->fingers, goal.fingers, share);
@@ -156,7 +167,7 @@ int main(int argc, char **argv) {
   if (!samples) file_failed("temporary file");
 
   reed_Voice_new(&voice);
-  Pose pose = {.breath = 0, .lip = 0.5, .fingers = 0};
+  Pose pose = {.breath = 0, .lip = 0.5, .fingers = 0, .key = 0};
   bool is_in_tune = false;
   char *line = NULL;
   for (size_t room = 0; getline(&line, &room, script) >= 0;) {
@@ -165,7 +176,8 @@ int main(int argc, char **argv) {
     char *command = strtok(line, " \t\r\n");
     if (!command) continue;
 
-    if (rate == 0 && !strcmp(command, "scale")) is_in_tune = set_up();
+    if (rate == 0 && !strcmp(command, "scale")) is_in_tune = set_up(false);
+    else if (rate == 0 && !strcmp(command, "registers")) is_in_tune = set_up(true);
     else if (rate == 0) refuse("expected scale");
     else if (!strcmp(command, "hold")) perform(samples, &pose, false);
     else if (!strcmp(command, "ramp")) perform(samples, &pose, true);

@@ -46,16 +46,17 @@ def strength(samples, rate, hz):
 
 
 class Perform(unittest.TestCase):
+    def assert_sounds(self, samples, rate, hz):
+        flat, exact, sharp = (strength(samples, rate, hz * 2 ** (cents / 1200)) for cents in (-2, 0, 2))
+        self.assertGreater(exact, max(flat, sharp, 1000), f"{hz} Hz")
+        self.assertLess(strength(samples, rate, hz / 3), exact / 100, f"{hz} Hz is only a harmonic")
+
     def test_the_scale_in_the_file_is_in_tune_and_then_dies_away(self):
         run, rate, samples = perform(pathlib.Path("phrases/scale.txt").read_text())
         self.assertEqual((run.returncode, rate, len(samples)), (0, 44100, 9 * 17640))
         for note, semitones in enumerate([0, 2, 4, 5, 7, 9, 11, 12]):
             held = samples[note * 17640 + 6000 : (note + 1) * 17640]
-            flat, exact, sharp = (
-                strength(held, rate, 440 * 2 ** ((semitones - 7) / 12 + cents / 1200))
-                for cents in (-2, 0, 2)
-            )
-            self.assertGreater(exact, max(flat, sharp, 1000), f"note {note}")
+            self.assert_sounds(held, rate, 440 * 2 ** ((semitones - 7) / 12))
         self.assertEqual(set(samples[-8000:]), {0})
 
     def test_the_demo_is_loud_enough_and_ends_in_silence(self):
@@ -86,12 +87,52 @@ class Perform(unittest.TestCase):
         )
         self.assertGreater(max(samples), 3000)
 
+    def test_the_key_overblows_and_is_up_if_it_is_left_out(self):
+        run, rate, samples = perform(
+            "registers 48000 2 200 225 600 675\n"
+            "hold 500 0.5 0.5 1\nhold 500 0.5 0.5 1 1\nhold 500 0.5 0.5 0\n"
+        )
+        self.assertEqual((run.returncode, len(samples)), (0, 72000))
+        for at, hz in enumerate([225, 675, 200]):
+            self.assert_sounds(samples[at * 24000 + 6000 : (at + 1) * 24000], rate, hz)
+
+    def test_a_ramp_moves_the_key(self):
+        _, rate, samples = perform(
+            "registers 48000 1 200 600\nhold 0 0.5 0.5 0\nramp 1000 0.5 0.5 0 1\nramp 1000 0.5 0.5 0\n"
+        )
+        for start, hz in [(6000, 200), (42000, 600), (84000, 200)]:
+            self.assert_sounds(samples[start : start + 12000], rate, hz)
+
+    def test_the_phrase_over_the_break_reaches_its_top_note_and_ends_in_silence(self):
+        run, rate, samples = perform(pathlib.Path("phrases/break.txt").read_text())
+        self.assertEqual(run.returncode, 0)
+        self.assert_sounds(samples[int(4.3 * rate) : int(4.7 * rate)], rate, 1174.66)
+        self.assertEqual(set(samples[-4000:]), {0})
+
+    def test_unreachable_upper_notes_are_named(self):
+        for pitches, line in [
+            ("200 225 250 600 730 760", "note 4, 730.00 Hz: unreachable, too far from a twelfth"),
+            ("5 220 247 400 660 741", "note 3, 400.00 Hz: unreachable, its partner"),
+        ]:
+            run, _, _ = perform(f"registers 48000 3 {pitches}\n")
+            self.assertEqual(run.returncode, 1)
+            self.assertIn(line, run.stdout)
+
     def test_a_bad_script_is_refused(self):
         for script, message in [
             ("", "line 0: expected scale"),
             ("hold 1 1 1 1", "line 1: expected scale"),
             ("scale 100 440", "line 1: the sample rate is out of range"),
             ("scale 48000 440 220", "line 1: the scale has to rise"),
+            (
+                "registers 48000 1 200 225 600 675",
+                "line 1: the lower register needs from half of the notes to all of them",
+            ),
+            ("registers 48000 2.5 200 225 600 675", "line 1: expected a count of lower notes"),
+            ("registers 48000", "line 1: expected a count of lower notes"),
+            ("registers 48000 1", "line 1: the scale has no notes"),
+            ("scale 48000 440\nregisters 48000 1 440", "line 2: expected hold or ramp"),
+            ("scale 48000 440\nhold 1 1 1 1 1 1", "line 2: too many numbers"),
             ("scale 48000 440\nblow 1", "line 2: expected hold or ramp"),
             ("scale 48000 440\nhold 1 loud 1 1", "line 2: expected a number"),
             ("scale 48000 440\nhold 1 1", "line 2: expected MS BREATH LIP FINGERS"),

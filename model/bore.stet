@@ -35,7 +35,6 @@ const lip_reach = 0.04
 
 pub type NoteIndex = Int where 0 <= it < max_notes
 pub type Length = F64 where min_length <= it <= max_length
-type Node = F64 where 1.3 <= it <= max_length
 type VentCount = Int where 0 <= it <= max_notes
 
 // The opening that sounds a note. That's the open end for the lowest note, and otherwise a hole.
@@ -47,7 +46,7 @@ pub data Vent {
 }
 
 // Returns where the register hole goes for this fingering. With no upper note, it's left untuned.
-fn Vent.node(self) -> Node {
+fn Vent.node(self) -> F64 {
   if @upper_length is some(length) { length } else { @length / 3.0 }
 }
 
@@ -82,7 +81,7 @@ pub fn Layout.position(self, at: NoteIndex) -> F64 {
 }
 
 // A hole, and the tube that runs from it toward the open end.
-type Section { hole: Hole, tube: Tube, sensor: Int, node: Node } where 0 <= sensor < max_holes
+type Section { hole: Hole, tube: Tube, sensor: Int, node: F64 } where 0 <= sensor < max_holes
 
 pub type Bore {
   ring: Ring<ring_size>,
@@ -94,7 +93,7 @@ pub type Bore {
   // Only a bore with an upper note has a key, and no other spends any time on its register.
   pub readonly has_key: Bool = false,
   pub readonly register: Register,
-  lowest_node: Node = min_length,
+  lowest_node: F64 = min_length,
 } where 0 <= section_count <= max_holes
 
 pub fn Bore.new() -> Bore {
@@ -104,7 +103,7 @@ pub fn Bore.new() -> Bore {
     barrel: Tube.unused(),
     sections: [section; max_holes],
     section_count: 0,
-    register: Register(),
+    register: Register(min_length),
   }
 }
 
@@ -117,6 +116,7 @@ pub fn Bore.of(layout: Layout) -> Bore {
   bore.resting_damping = resting_loss / layout.vents[0].length
   bore.has_key = layout.vents[..layout.count].any(vent => vent.upper_length is not none)
   bore.lowest_node = layout.vents[0].node()
+  bore.register = Register(bore.lowest_node)
   for at in 1..layout.count {
     vent = layout.vents[at]
     position = layout.position(at)
@@ -157,20 +157,21 @@ inline fn lip_stretch(lip: Level) -> Stretch {
 
 pub inline fn Bore.fit_lip(edit self, lip: Level) { @barrel.stretch(lip_stretch(lip)) }
 
+// The fingers have to be aimed first.
 pub fn Bore.aim_key(edit self, reading: F32) {
-  if @has_key { @register.aim(reading) }
+  if @has_key { @register.aim(reading, @node()) }
 }
 
-pub inline fn Bore.move_key(edit self, pace: Pace, lip: Level) {
-  @register.move_key(pace, @node(), lip_stretch(lip))
+pub inline fn Bore.move_key(edit self, pace: Pace, breath: Level, lip: Level) {
+  @register.move_key(pace, breath, lip_stretch(lip))
 }
 
-// Returns where the register hole goes for the fingers as they are now. Like the sounding length,
+// Returns where the register hole goes for the fingering that's aimed at. Like the sounding length,
 // that changes in step with each hole's cover.
-inline fn Bore.node(self) -> F64 {
-  var node: F64 = @lowest_node
+fn Bore.node(self) -> F64 {
+  var node = @lowest_node
   for section in @sections[..@section_count] {
-    node = section.node + section.hole.finger.level * (node - section.node)
+    node = section.node + section.hole.finger.target * (node - section.node)
   }
 
   node

@@ -40,7 +40,7 @@ pub fn Glide.advance(edit self, pace: Pace) {
   @level = approach(@level, @lead, pace)
 }
 
-fn approach(from: Level, to: Level, pace: Pace) -> Level {
+pub fn approach(from: Level, to: Level, pace: Pace) -> Level {
   claim (result - from).abs() <= pace * 1.001
 
   gap = to - from

@@ -160,7 +160,7 @@ pub fn Instrument.next_sample(edit self) -> F32 {
   @bore.fit_lip(@lip.level)
   @bore.move_fingers(@pace)
   if @bore.has_key {
-    @bore.move_key(@pace, @lip.level)
+    @bore.move_key(@pace, @breath.level, @lip.level)
     @output.fit_key(@bore.register.key.level)
   }
 

@@ -11,7 +11,7 @@ const gain = 0.35
 // Anything quieter, which is far below what 24 bits can hold, comes out as exactly zero.
 const silence = 1e-9
 
-const highest_cutoff_hz = 12_000.0
+pub const highest_cutoff_hz = 12_000.0
 
 // Two poles of a low-pass filter.
 type LowPass { tangent: F64, scale: F64, band: F64 = 0.0, low: F64 = 0.0 }
@@ -54,10 +54,10 @@ pub fn Output.new(radiation_hz: F64, sample_rate: F64, step_rate: F64) -> Output
   }
 }
 
-// The key raises `radiation_hz` by an octave, so that an upper note is about as loud as its
-// partner.
+// The key raises `radiation_hz` by up to an octave, so that an upper note is about as loud as its
+// partner. It does less in a tiny instrument, whose upper notes are weak already.
 pub inline fn Output.fit_key(edit self, key: Level) {
-  @radiation_pace = @lower_pace * (1.0 + key * (1.0 - @lower_pace))
+  @radiation_pace = @lower_pace * (1.0 + key * max(1.0 - 4.0 * @lower_pace, 0.0))
 }
 
 // Takes one step's flow.

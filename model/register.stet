@@ -10,7 +10,7 @@
 //
 // Lengths are in steps there and back, as a tube's are.
 
-import ./glide { Glide, Level, Pace, level_of }
+import ./glide { Glide, Level, Pace, approach, level_of }
 import ./tube { Ring, Stretch, Tube }
 
 // The key is a switch, since a hole that stopped part way would sound a note of neither register.
@@ -21,36 +21,66 @@ const press_reading = 0.6
 // The hole opens over this share of the key's travel. With more, the note dips as the key moves.
 const opening_travel = 0.2
 
+// A softly blown reed is a little late, which would make notes near 4 kHz over 10 cents flat. The
+// hole moves this far with the breath, to make up some of that.
+const length_per_breath = 0.06
+
 // Half a ring reaches every node. Only in a bore's lowest octave does it cut the slide short.
 const register_ring_size = 2048
 const longest_slide = 2000.0
+const shortest_slide = 1.25
 
 pub type Register {
   pub readonly key: Glide,
+  // Where the hole is, from `shortest_slide` to `longest_slide`. It glides straight from one note
+  // to the next. If it followed the fingers and the key, a slur over the break would chirp.
+  pub readonly slide: Glide,
+  // These follow the slide and the key through one more short lag. They go so fast that even their
+  // turning back would otherwise be a jolt.
+  place: Level,
   opening: Level,
   ring: Ring<register_ring_size>,
   tube: Tube,  // This runs from the reed to the hole.
 }
 
-// Makes a silent register, with its key up.
-pub fn Register.new() -> Register {
-  Register { key: Glide(0.0), opening: 0.0, ring: Ring(), tube: Tube.unused() }
+// Makes a silent register, with its key up and its hole ready for a fingering with this node.
+pub fn Register.new(node: F64) -> Register {
+  slide = Glide(slide_for(3.0 * node))
+  Register {
+    key: Glide(0.0),
+    slide,
+    place: slide.level,
+    opening: 0.0,
+    ring: Ring(),
+    tube: Tube.unused(),
+  }
 }
 
-pub fn Register.aim(edit self, reading: F32) {
-  level = level_of(reading) else return
-  if level <= release_reading { @key.aim(0.0) }
-  if level >= press_reading { @key.aim(1.0) }
+fn slide_for(position: F64) -> Level {
+  share = (position - shortest_slide) / (longest_slide - shortest_slide)
+  if share > 0.0 { min(share, 1.0) } else { 0.0 }
 }
 
-// `node` is where the hole belongs once the key is down, and `stretch` is what the lip does to
-// that.
-pub inline fn Register.move_key(edit self, pace: Pace, node: F64, stretch: Stretch) {
-  require node >= 1.1
+// `node` is where the hole belongs for her fingering, once the key is down.
+pub fn Register.aim(edit self, reading: F32, node: F64) {
+  if level_of(reading) is some(level) {
+    if level <= release_reading { @key.aim(0.0) }
+    if level >= press_reading { @key.aim(1.0) }
+  }
 
+  @slide.aim(slide_for(if @key.target == 1.0 { node } else { 3.0 * node }))
+}
+
+// `stretch` is what the lip does to the hole's distance from the reed.
+pub inline fn Register.move_key(edit self, pace: Pace, breath: Level, stretch: Stretch) {
   @key.advance(pace)
-  @opening = min(@key.level / opening_travel, 1.0)
-  @tube.span(0.0, min(node * (3.0 - 2.0 * @key.level), longest_slide), stretch)
+  @slide.advance(pace)
+  quick_pace = min(4.0 * pace, 0.1)
+  @place = approach(@place, @slide.level, quick_pace)
+  @opening = approach(@opening, min(@key.level / opening_travel, 1.0), quick_pace)
+
+  position = shortest_slide + (longest_slide - shortest_slide) * @place
+  @tube.span(0.0, position + length_per_breath * (breath - 0.5), stretch)
 }
 
 // Begins a step. Takes the wave that the bore returns, and gives the one that reaches the reed.

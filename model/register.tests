@@ -1,7 +1,7 @@
 fn register_at(reading: F32, node: F64) -> Register {
-  var register = Register()
-  register.aim(reading)
-  for _ in 0..500 { register.move_key(0.1, node, 1.0) }
+  var register = Register(node)
+  register.aim(reading, node)
+  for _ in 0..500 { register.move_key(0.1, 0.5, 1.0) }
   register
 }
 
@@ -29,6 +29,6 @@ test "with the key down, the whole wave comes back from the node, upside down" {
 test "the key stays as it was if its reading is broken, or wavers about half way" {
   (reading, target) = each((F32(0.0), 0.0), (-3.0, 0.0), (1.0, 1.0), (7.0, 1.0))
   var register = register_at(reading, 10.0)
-  register.aim(each(F32.nan(), F32.infinity(), -F32.infinity(), 0.45, 0.55))
+  register.aim(each(F32.nan(), F32.infinity(), -F32.infinity(), 0.45, 0.55), 10.0)
   expect register.key.target == target
 }

@@ -2,6 +2,7 @@
 
 import ./bore { Layout, Length, NoteIndex, Vent, max_length, max_notes, min_spacing }
 import ./instrument { Controls, Instrument, SampleRate, ideal_length, meters }
+import ./output { highest_cutoff_hz }
 import ./pitch { PitchMeter, cents_between }
 
 // A note is in tune if it's within this many cents of the scale's pitch.
@@ -24,7 +25,8 @@ const twelfth_reach_cents = 120.0
 pub type Reason =
   // Its bore wouldn't fit in a voice's memory.
   | too_low
-  // It's over a quarter of the sample rate, or its bore would be too short to model.
+  // It's over a quarter of the sample rate, or its bore would be too short to model, or it's an
+  // upper note over 12 kHz.
   | too_high
   // Its hole would run into that of the note below.
   | too_close
@@ -281,6 +283,8 @@ fn Tuner.upper_obstacle(self, note: NoteIndex) -> Reason? {
     return :not_a_twelfth
   }
 
+  // The output's filter would leave it far quieter than its partner.
+  if @scale[note] > highest_cutoff_hz { return :too_high }
   if Length.of(@lengths[note]) is none { misfit(@lengths[note]) } else { none }
 }
 

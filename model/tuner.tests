@@ -129,6 +129,7 @@ test "an upper note is only called too high if neither of its own reasons applie
     (2100.0, 6300.0, 8000, Reason.no_partner),
     (700.0, 3000.0, 8000, :not_a_twelfth),
     (700.0, 2100.0, 8000, :too_high),
+    (4600.0, 13_800.0, 192_000, :too_high),
     (3950.0, 11_850.0, 48_000, :too_high),
   )
 

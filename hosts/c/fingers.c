@@ -8,9 +8,6 @@ static const Scale wide_scales[] = {
   {"a leap of four octaves", 48000, 3, 55.00, {1, 48}},
 };
 
-// Once the breath stops, a note has this many seconds to fall by 60 dB.
-static double dying_time(void) { return 0.052 + 11 / pitches[0]; }
-
 // With no breath on it, a sensor may rest anywhere from 0 to 0.05.
 static float resting_reading(void) { return fmin(fmax(0.07 * random_share() - 0.01, 0), 0.05); }
 
@@ -26,8 +23,6 @@ static void check_fingers_in_a_rest(int note, double seconds) {
   EXPECT(peak() < loud / 1000, "%g s of note %d leaves a thump of %.0f dB", seconds, note,
          20 * log10(peak() / loud));
 }
-
-static int random_below(int limit) { return (int)(random_share() * limit); }
 
 static double random_between(double low, double high) { return low + random_share() * (high - low); }
 
@@ -248,8 +243,17 @@ static void check_leaks(float breath) {
     for (int hole = scale->count - 2; hole >= note; hole -= 1 + scale->count / 10) check_leak(note, hole, breath);
 }
 
-static void check_scale(const Scale *chosen, int passages) {
-  use_scale(chosen);
+// Treats an upper register as a scale of its own, which is played with the key held down.
+static void use_upper_register(const KeyedScale *keyed) {
+  static Scale upper;
+  use_keyed_scale(&keyed->scale, keyed->lower_count);
+  upper = keyed->scale;
+  upper.count -= lower_count;
+  memmove(pitches, pitches + lower_count, upper.count * sizeof *pitches);
+  scale = &upper, lower_count = 0, is_key_held = true;
+}
+
+static void check_scale(int passages) {
   for (int note = 1; note < scale->count; note++) check_fingers_in_a_rest(note, 0.1);
   check_fingers_in_a_rest(scale->count - 1, 5);
   for (float breath = 0.25; breath <= 1; breath *= 2) {
@@ -259,14 +263,21 @@ static void check_scale(const Scale *chosen, int passages) {
 }
 
 int main(int argc, char **argv) {
-  int passages = argc == 2 ? atoi(argv[1]) : 0;
+  bool is_keyed = argc == 3 && !strcmp(argv[2], "keyed");
+  int passages = argc == 2 || is_keyed ? atoi(argv[1]) : 0;
   if (passages < 1) {
-    fputs("usage: fingers PASSAGES, which is how many to play for each scale and breath\n", stderr);
+    fputs("usage: fingers PASSAGES [keyed], to play that many for each scale and breath\n", stderr);
     return 2;
   }
 
-  for (size_t i = 0; i < sizeof scales / sizeof *scales; i++) check_scale(&scales[i], passages);
-  for (size_t i = 0; i < sizeof wide_scales / sizeof *wide_scales; i++) check_scale(&wide_scales[i], passages);
+  if (is_keyed) {
+    for (size_t i = 0; i < sizeof keyed_scales / sizeof *keyed_scales; i++)
+      use_upper_register(&keyed_scales[i]), check_scale(passages);
+  } else {
+    for (size_t i = 0; i < sizeof scales / sizeof *scales; i++) use_scale(&scales[i]), check_scale(passages);
+    for (size_t i = 0; i < sizeof wide_scales / sizeof *wide_scales; i++)
+      use_scale(&wide_scales[i]), check_scale(passages);
+  }
 
   printf("fingers: %d failures\n", failures);
   return failures > 0;

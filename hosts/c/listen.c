@@ -27,7 +27,7 @@ static void check_bend(int note) {
   reed_Controls controls = fingering(note - 1, 0.5);
   voice = at_rest;
   for (int eighths = 1; eighths <= 8; eighths++) {
-    controls.covers.data[note - 1] = 1 - eighths / 8.0;
+    controls.covers.data[open_holes(note) - 1] = 1 - eighths / 8.0;
     double hz = 1 / ((8 - eighths) / 8.0 / pitches[note - 1] + eighths / 8.0 / pitches[note]);
     hold(controls, hz);
     double cents = cents_above(hz) + 1200 * log2(hz / pitches[note - 1]);
@@ -114,6 +114,7 @@ static void check_wild_readings(void) {
   for (int block = 0; block < 1500; block++) {
     controls.breath = wild_reading();
     controls.lip = wild_reading();
+    if (lower_count) controls.key = wild_reading();
     for (int hole = 0; hole < reed_max_holes; hole++)
       if (random_share() < 0.3) controls.covers.data[hole] = wild_reading();
     play(controls, pow(10, -5 + 4 * random_share()));
@@ -126,6 +127,7 @@ static void check_wild_readings(void) {
       bool is_up = half_cycle % 2;
       controls = fingering(shaken & 1 && is_up ? scale->count - 1 : note, !(shaken & 2) || is_up);
       if (shaken & 4) controls.lip = is_up;
+      if (trial % 3 == 0) controls.key = is_up;
       play(controls, (trial % 2 ? 0.5 : 0.25) / pitches[note]);
       wildest = fmax(wildest, peak());
     }
@@ -244,20 +246,31 @@ static void check_sticky_pitches(int rate) {
   }
 }
 
+static void check_scale(void) {
+  for (int note = 0; note < scale->count; note++) {
+    check_tuning_and_swell(note);
+    if (open_holes(note) > 0) check_bend(note);
+    check_dying_away(note);
+  }
+
+  check_long_rest();
+  check_slurs(0.25);
+  check_slurs(0.5);
+  check_slurs(1);
+  check_wild_readings();
+}
+
 static void check_rules(void) {
   for (size_t i = 0; i < sizeof scales / sizeof *scales; i++) {
     use_scale(&scales[i]);
-    for (int note = 0; note < scale->count; note++) {
-      check_tuning_and_swell(note);
-      if (note > 0) check_bend(note);
-      check_dying_away(note);
-    }
+    check_scale();
+  }
+}
 
-    check_long_rest();
-    check_slurs(0.25);
-    check_slurs(0.5);
-    check_slurs(1);
-    check_wild_readings();
+static void check_rules_with_a_key(void) {
+  for (size_t i = 0; i < sizeof keyed_scales / sizeof *keyed_scales; i++) {
+    use_keyed_scale(&keyed_scales[i].scale, keyed_scales[i].lower_count);
+    check_scale();
   }
 }
 
@@ -279,10 +292,11 @@ static void check_reach(int trials) {
 
 int main(int argc, char **argv) {
   if (argc == 2 && !strcmp(argv[1], "rules")) check_rules();
+  else if (argc == 2 && !strcmp(argv[1], "keyed")) check_rules_with_a_key();
   else if (argc == 2 && !strcmp(argv[1], "limits")) check_limits();
   else if (argc == 3 && !strcmp(argv[1], "reach") && atoi(argv[2]) > 0) check_reach(atoi(argv[2]));
   else {
-    fputs("usage: listen rules | limits | reach TRIALS\n", stderr);
+    fputs("usage: listen rules | keyed | limits | reach TRIALS\n", stderr);
     return 2;
   }
 

@@ -19,7 +19,20 @@ static const Scale scales[] = {
   {"wide leaps", 22050, 6, 110.00, {12, 1, 6, 5, 12}},
 };
 
+// Scales for the register key, each with the size of its lower register.
+typedef struct { Scale scale; int lower_count; } KeyedScale;
+
+static const KeyedScale keyed_scales[] = {
+  {{"clarinet", 48000, 38, 146.83, {1}}, 19},
+  {{"three octaves of D major", 48000, 22, 146.83, {2, 2, 1, 2, 2, 2, 1}}, 11},
+  {{"bass minor", 44100, 22, 55.00, {2, 1, 2, 2, 1, 3, 1}}, 11},
+  {{"high leaps", 16000, 6, 660.00, {7, 5, 7}}, 3},
+  {{"the longest bore", 192000, 4, 25.50, {12, 8.2, 9.7}}, 2},
+};
+
 static const Scale *scale;
+static int lower_count;  // This is 0 for a scale with no registers.
+static bool is_key_held;
 static double pitches[reed_max_notes];
 static reed_Voice at_rest, voice;
 static int failures;
@@ -54,9 +67,14 @@ static inline void play(reed_Controls controls, double seconds) {
   play_on(controls, seconds);
 }
 
+static inline bool is_upper(int note) { return lower_count > 0 && note >= lower_count; }
+
+// Returns how many holes are open for a note, which for an upper one is its partner's number.
+static inline int open_holes(int note) { return is_upper(note) ? note - lower_count : note; }
+
 static inline reed_Controls fingering(int note, float breath) {
-  reed_Controls controls = {.breath = breath, .lip = 0.5};
-  for (int hole = note; hole < reed_max_holes; hole++) controls.covers.data[hole] = 1;
+  reed_Controls controls = {.breath = breath, .lip = 0.5, .key = is_key_held || is_upper(note)};
+  for (int hole = open_holes(note); hole < reed_max_holes; hole++) controls.covers.data[hole] = 1;
   return controls;
 }
 
@@ -125,12 +143,19 @@ static inline double random_share(void) {
   return (state >> 11) / 0x1p53;
 }
 
+static inline int random_below(int limit) { return (int)(random_share() * limit); }
+
+// Once the breath stops, a note has this many seconds to fall by 60 dB.
+static inline double dying_time(void) { return 0.052 + 11 / pitches[0]; }
+
 // Sets up a scale that may be partly out of reach, and checks the report against the sound. Returns
 // how many notes were out of reach.
 static inline int check_report(void) {
   reed_Voice_new(&at_rest);
-  reed_TuningOrProblem tuning =
-    reed_Voice_set_up(&at_rest, scale->rate, (reed_F64Slice){pitches, scale->count});
+  reed_F64Slice notes = {pitches, scale->count};
+  reed_TuningOrProblem tuning = lower_count
+    ? reed_Voice_set_up_registers(&at_rest, scale->rate, notes, lower_count)
+    : reed_Voice_set_up(&at_rest, scale->rate, notes);
   if (tuning.kind != reed_TuningOrProblem_ok) abort();
 
   int unreachable = 0;
@@ -154,8 +179,10 @@ static inline int check_report(void) {
   return unreachable;
 }
 
-static inline void use_scale(const Scale *chosen) {
+static inline void use_keyed_scale(const Scale *chosen, int lower_notes) {
   scale = chosen;
+  lower_count = lower_notes;
+  is_key_held = false;
   pitches[0] = scale->lowest_hz;
   for (int note = 1, step = 0; note < scale->count; note++, step++) {
     if (scale->semitones[step] == 0) step = 0;
@@ -164,3 +191,5 @@ static inline void use_scale(const Scale *chosen) {
 
   EXPECT(check_report() == 0, "some notes are out of reach");
 }
+
+static inline void use_scale(const Scale *chosen) { use_keyed_scale(chosen, 0); }

@@ -4,7 +4,7 @@ set -eu
 
 out=dist/registers
 stet build --lib c reed.stet -o $out
-for program in listen fingers; do
+for program in listen fingers key; do
   cc -O2 -Wall -Wextra -Werror -iquote $out "hosts/c/$program.c" $out/libreed.a -lm -o "$out/$program"
 done
 
@@ -12,6 +12,12 @@ done
 status=0
 $out/fingers 12 keyed &
 fingers=$!
+$out/key playing 15 &
+playing=$!
+$out/key scales 12 &
+scales=$!
 $out/listen keyed || status=1
 wait $fingers || status=1
+wait $playing || status=1
+wait $scales || status=1
 exit $status

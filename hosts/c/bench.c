@@ -24,13 +24,14 @@ static double load(float breath, bool is_fidgeting) {
   return 100 * (now() - start) / seconds;
 }
 
-static bool time_scale(int count, double lowest_hz) {
+static bool time_scale(int count, int lower_count, double lowest_hz) {
   double pitches[reed_max_notes];
   for (int note = 0; note < count; note++) pitches[note] = lowest_hz * exp2(note / 12.0);
 
   double start = now();
-  reed_TuningOrProblem tuning = reed_Voice_set_up(&voice, rate, (reed_F64Slice){pitches, count});
-  printf("%d notes from %.0f Hz: setup %.2f s", count, lowest_hz, now() - start);
+  reed_TuningOrProblem tuning =
+    reed_Voice_set_up_registers(&voice, rate, (reed_F64Slice){pitches, count}, lower_count);
+  printf("%d notes on %d holes from %.0f Hz: setup %.2f s", count, lower_count - 1, lowest_hz, now() - start);
   printf(", held note %.2f%%", load(0.5, false));
   printf(", all fingers moving %.2f%%", load(0.5, true));
   printf(", at rest %.2f%%\n", load(0, false));
@@ -39,5 +40,6 @@ static bool time_scale(int count, double lowest_hz) {
 
 int main(void) {
   reed_Voice_new(&voice);
-  return !(time_scale(13, 220) && time_scale(reed_max_notes, 55));
+  return !(time_scale(13, 13, 220) && time_scale(reed_max_notes, reed_max_notes, 55)
+           && time_scale(38, 19, 146.83));
 }

@@ -108,9 +108,13 @@ static inline double mismatch(int lag) {
 static inline double cents_above(double hz) {
   double period = scale->rate / hz;
 
-  // A squeak on a harmonic would repeat at this period too, so rule that out.
-  for (int harmonic = 2; harmonic <= 7; harmonic++)
-    if (period / harmonic > 3 && !(mismatch((int)lround(period / harmonic)) > 0.3)) return NAN;
+  // A squeak on a harmonic would repeat at this period too, so rule that out. A short lag can be
+  // rounded down so far that even a pure tone's mismatch is under 0.3.
+  for (int harmonic = 2; harmonic <= 7; harmonic++) {
+    int lag = (int)lround(period / harmonic);
+    double pure = 1 - cos(2 * M_PI * lag / period);
+    if (period / harmonic > 3 && !(mismatch(lag) > fmin(0.3, 0.95 * pure))) return NAN;
+  }
 
   // Each pass matches more periods at once, and so needs to search less widely.
   for (int periods = 1; 1.25 * periods * period < 0.75 * sound_size - 3; periods *= 2) {

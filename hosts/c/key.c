@@ -1,0 +1,331 @@
+// Plays the built library with a register key, and checks NOTES.md's rules for it from the sound
+// alone. listen.c and fingers.c check the rules that both registers share.
+
+#include "studio.h"
+
+// A note has this many seconds to speak.
+static double speaking_time(int note) { return 0.04 + 12 / pitches[open_holes(note)]; }
+
+// Plays on, and checks that what's sounding is this pitch.
+static void check_sounds(reed_Controls controls, double hz) {
+  play(controls, 0.03 + 14 / hz);
+  double cents = cents_above(hz);
+  EXPECT(fabs(cents) <= (controls.breath == 0.5 ? 2 : 10), "%.2f Hz at %d is %.2f cents off at breath %.2f",
+         hz, scale->rate, cents, controls.breath);
+}
+
+// How loud and how sharp some notes are when they're simply held.
+typedef struct { double peak, corner; } Held;
+
+static void add_held(Held *held, int note, float breath) {
+  voice = at_rest;
+  hold(fingering(note, breath), pitches[note]);
+  *held = (Held){fmax(held->peak, peak()), fmax(held->corner, sharpness())};
+}
+
+static void check_no_click(Held held, double most_bump, int note, float breath) {
+  double corner = sharpness() / held.corner, bump = peak() / held.peak;
+  EXPECT(corner < 1.5 && bump < most_bump, "note %d clicks at breath %.2f: %.2f, %.2f", note, breath, corner, bump);
+}
+
+// The key moves `lead` seconds before the fingers, or after them if that's negative.
+static void check_over_the_break(float breath, double lead) {
+  static const int notes[] = {18, 19, 18, 37, 0, 19, 0};
+  static const double hz[] = {415.30, 439.99, 415.30, 1244.49, 146.83, 439.99, 146.83};
+  Held held[7] = {0};
+  for (int i = 1; i < 7; i++) {
+    // Unless the key and the fingers move together, she plays a third note on the way.
+    int keyed = notes[lead > 0 ? i : i - 1], fingered = notes[lead < 0 ? i : i - 1];
+    add_held(&held[i], notes[i - 1], breath);
+    add_held(&held[i], open_holes(fingered) + is_upper(keyed) * lower_count, breath);
+    add_held(&held[i], notes[i], breath);
+  }
+
+  voice = at_rest;
+  play(fingering(notes[0], breath), 0.35);
+  check_sounds(fingering(notes[0], breath), hz[0]);
+  for (int i = 1; i < 7; i++) {
+    reed_Controls from = fingering(notes[i - 1], breath), to = fingering(notes[i], breath);
+    reed_Controls between = lead > 0 ? from : to;
+    between.key = lead > 0 ? to.key : from.key;
+    play(from, 0.001);
+    play_on(between, fabs(lead));
+    play_on(to, 0.35);
+    check_no_click(held[i], 1.2, notes[i], breath);
+    check_sounds(to, hz[i]);
+  }
+}
+
+static void check_poor_sensor(void) {
+  static const float readings[] = {NAN, 0.95, NAN, 0.05, INFINITY, 7, -3};
+  static const double hz[] = {146.83, 439.99, 439.99, 146.83, 146.83, 439.99, 146.83};
+  reed_Controls controls = fingering(0, 0.5);
+  voice = at_rest;
+  for (int i = 0; i < 7; i++) {
+    controls.key = readings[i];
+    play(controls, 0.35);
+    check_sounds(controls, hz[i]);
+  }
+
+  for (int trial = 0; trial < 4; trial++) {
+    for (int ms = 0; ms < 1000; ms++) {
+      controls.key = trial < 2 ? 0.5 : ms % 2;
+      play(controls, 0.001);
+    }
+    controls.key = trial % 2 == 0;
+    play(controls, speaking_time(0));
+    check_sounds(controls, controls.key ? 439.99 : 146.83);
+  }
+}
+
+static void check_missing_holes(int note) {
+  static float expected[4800];
+  reed_Controls controls = fingering(note, 0.5);
+  voice = at_rest;
+  reed_Voice_render(&voice, &controls, (reed_MutableF32Slice){expected, 4800});
+  for (int hole = lower_count - 1; hole < reed_max_holes; hole++) controls.covers.data[hole] = hole % 2 * 0.5;
+  voice = at_rest;
+  play(controls, 4800.0 / scale->rate);
+  EXPECT(!memcmp(sound, expected, sizeof expected), "note %d depends on holes that aren't there", note);
+}
+
+static void check_clarinet(void) {
+  use_keyed_scale(&keyed_scales[0].scale, keyed_scales[0].lower_count);
+  for (int lead = -20; lead <= 20; lead += 20) {
+    check_over_the_break(0.2, lead / 1000.0);
+    check_over_the_break(0.5, lead / 1000.0);
+    check_over_the_break(1, lead / 1000.0);
+  }
+
+  check_poor_sensor();
+  for (int note = 0; note < scale->count; note++) check_missing_holes(note);
+}
+
+static void check_level(int note) {
+  Held upper = {0}, partner = {0};
+  add_held(&upper, note, 0.5);
+  add_held(&partner, open_holes(note), 0.5);
+  double decibels = 20 * log10(upper.peak / partner.peak);
+  EXPECT(fabs(decibels) <= 6, "%.2f Hz at %d is %.1f dB from its partner", pitches[note], scale->rate, decibels);
+}
+
+// Starts a note from rest, and by a slur from its partner and from some other note.
+static void check_speaking(int note, float breath) {
+  Held held = {0};
+  add_held(&held, note, breath);
+  for (int start = 0; start < 3; start++) {
+    int from = start == 1 ? open_holes(note) : random_below(scale->count);
+    voice = at_rest;
+    if (start > 0) play(fingering(from, breath), speaking_time(from));
+    play(fingering(note, breath), speaking_time(note) - 2 / pitches[note]);
+    play(fingering(note, breath), 2 / pitches[note]);
+    EXPECT(peak() > held.peak / 2, "%.2f Hz is slow to speak at breath %.2f", pitches[note], breath);
+    check_sounds(fingering(note, breath), pitches[note]);
+  }
+}
+
+// Left to itself, the reed would go on overblowing for up to a hundred cycles after the key is let go.
+static void check_release(int note, float breath) {
+  reed_Controls controls = fingering(note, breath);
+  controls.key = 1;
+  voice = at_rest;
+  play(controls, speaking_time(note) * (1 + random_share()));
+  play(fingering(note, breath), speaking_time(note));
+  check_sounds(fingering(note, breath), pitches[note]);
+}
+
+static void check_lip(int note, float breath) {
+  reed_Controls controls = fingering(note, breath);
+  double last = -120;
+  for (controls.lip = 0; controls.lip <= 1; controls.lip += 0.5) {
+    voice = at_rest;
+    hold(controls, pitches[note]);
+    double cents = cents_above(pitches[note]);
+    EXPECT(last + 15 < cents && cents < 100, "a lip of %.1f takes %.2f Hz from %.1f to %.1f cents at breath %.2f",
+           controls.lip, pitches[note], last, cents, breath);
+    last = cents;
+  }
+}
+
+static void check_playable(int note) {
+  static const float breaths[] = {0.2, 0.5, 1};
+  check_level(note);
+  for (int i = 0; i < 3 && pitches[note] <= 4000; i++) {
+    check_speaking(note, breaths[i]);
+    check_lip(note, breaths[i]);
+    check_release(open_holes(note), breaths[i]);
+  }
+}
+
+// Adds to the recording while the key chatters, creeps or misreads. Returns the most that a new
+// reading did to the next quarter of a millisecond.
+static double fumble_key(reed_Controls *controls, double seconds) {
+  static const float odd[] = {0, 1, 0.5, 3e38, -3e38, NAN, INFINITY, -INFINITY};
+  static reed_Voice unchanged;
+  float expected[reed_max_sample_rate / 4000];
+  int manner = random_below(3), size = scale->rate / 4000, end = sound_size + seconds * scale->rate;
+  double pause = 0.0003 * pow(100, random_share()), jolt = 0;
+  while (sound_size + size < end) {
+    unchanged = voice;
+    reed_Voice_render(&unchanged, controls, (reed_MutableF32Slice){expected, size});
+    if (manner == 0) controls->key = !(controls->key > 0.5);
+    else if (manner == 1) controls->key = 0.5 + 0.5 * sin(30.0 * sound_size / scale->rate);
+    else controls->key = odd[random_below(8)];
+
+    int start = sound_size;
+    play_on(*controls, fmin(pause, (double)(end - start) / scale->rate));
+    for (int i = 0; i < size; i++) jolt = fmax(jolt, fabs(sound[start + i] - expected[i]));
+  }
+  return jolt;
+}
+
+// However the key moves under one fingering, there's no click, and the breath's end ends the note.
+static void check_fumbled_key(int note, float breath) {
+  Held held = {0};
+  int from = random_below(2) ? note : open_holes(note);
+  add_held(&held, note + open_holes(note) - from, breath);
+  add_held(&held, from, breath);
+  reed_Controls controls = fingering(from, breath);
+  play(controls, 0.001);
+  double jolt = fumble_key(&controls, 0.3) / held.peak;
+  EXPECT(jolt < 0.01, "the key jolts note %d by %.3f", note, jolt);
+
+  // The peak has the bound that it has under untidy fingers.
+  check_no_click(held, 1.3, note, breath);
+
+  controls.breath = 0.05 * random_below(2);
+  play(controls, 0);
+  if (random_below(2)) fumble_key(&controls, dying_time());
+  else play(controls, dying_time());
+  play(controls, 0);
+  fumble_key(&controls, 0.1);
+  EXPECT(peak() < held.peak / 1000, "note %d lingers at %.0f dB", note, 20 * log10(peak() / held.peak));
+}
+
+// Whatever she has played, the key decides the register as soon as her fingering is clean.
+static void check_key_decides(int note, float breath) {
+  voice = at_rest;
+  for (int moves = 1 + random_below(4); moves > 0; moves--) {
+    reed_Controls controls = fingering(random_below(2) ? note : random_below(scale->count), random_share());
+    controls.lip = random_share();
+    for (int leaks = random_below(3); leaks > 0; leaks--)
+      controls.covers.data[random_below(lower_count)] = sqrt(random_share());
+    play(controls, 0);
+    fumble_key(&controls, 0.1 * random_share());
+    controls.key = random_below(2);
+    if (random_below(2)) play(controls, speaking_time(0) * random_share());
+  }
+
+  play(fingering(note, breath), 0.1 + 30 / pitches[note]);
+  check_sounds(fingering(note, breath), pitches[note]);
+}
+
+static void check_scale(const KeyedScale *keyed, int trials) {
+  static const float breaths[] = {0.2, 0.5, 1};
+  use_keyed_scale(&keyed->scale, keyed->lower_count);
+  for (int note = lower_count; note < scale->count; note++) check_playable(note);
+  for (int trial = 0; trial < 3 * trials; trial++) {
+    check_fumbled_key(lower_count + random_below(scale->count - lower_count), breaths[trial % 3]);
+    check_key_decides(random_below(scale->count), breaths[trial % 3]);
+  }
+}
+
+// The first twelve trials put each scale, at each rate, at the very ends of 55 to 2,000 Hz.
+static void check_ordinary_scales(int trials) {
+  static const KeyedScale kinds[] = {
+    {{"any major", 0, 22, 0, {2, 2, 1, 2, 2, 2, 1}}, 11},
+    {{"any minor", 0, 22, 0, {2, 1, 2, 2, 1, 2, 2}}, 11},
+    {{"any semitones", 0, 38, 0, {1}}, 19},
+  };
+  static Scale drawn;
+  for (int trial = 0; trial < trials; trial++) {
+    drawn = kinds[trial % 3].scale;
+    drawn.rate = trial % 2 ? 44100 : 48000;
+    double highest_start = 2000 / exp2((drawn.count == 38 ? 37 : 36) / 12.0);
+    drawn.lowest_hz = 55 * pow(highest_start / 55, trial < 12 ? trial / 6 : random_share());
+    use_keyed_scale(&drawn, kinds[trial % 3].lower_count);
+  }
+}
+
+// Draws a scale whose notes may be crowded or too high, and whose upper ones may be no twelfth.
+static void draw_scale(void) {
+  static Scale drawn = {.name = "random"};
+  scale = &drawn;
+  drawn.rate = (int)(reed_min_sample_rate * pow(24, random_share()));
+  lower_count = 1 + random_below(6);
+  drawn.count = lower_count + 1 + random_below(lower_count);
+  pitches[0] = 60 * pow(60, random_share());
+  for (int note = 1; note < drawn.count; note++) {
+    double hz = is_upper(note) ? 3 * pitches[open_holes(note)] * exp2((random_share() - 0.5) / 4)
+                               : pitches[note - 1] * exp2(0.6 * pow(60, -random_share()));
+    pitches[note] = fmax(hz, 1.001 * pitches[note - 1]);
+  }
+}
+
+static void check_random_scale(void) {
+  draw_scale();
+  check_report();
+  reed_Tuning alone = reed_Voice_set_up(&voice, scale->rate, (reed_F64Slice){pitches, lower_count}).ok;
+  reed_Tuning both =
+    reed_Voice_set_up_registers(&voice, scale->rate, (reed_F64Slice){pitches, scale->count}, lower_count).ok;
+
+  for (int note = 0; note < scale->count; note++) {
+    reed_Note report = both.notes.data[note], lower = alone.notes.data[open_holes(note)];
+    bool is_twelfth = fabs(1200 * log2(pitches[note] / 3 / pitches[open_holes(note)])) <= 120;
+    bool is_in_reach = !is_upper(note) || (is_twelfth && pitches[note] <= fmin(scale->rate / 4.0, 8000));
+    if (report.kind == reed_Note_unreachable) {
+      EXPECT(lower.kind == reed_Note_unreachable || !is_in_reach, "%.2f Hz at %d is given up", pitches[note], scale->rate);
+      continue;
+    }
+
+    EXPECT(lower.kind == reed_Note_in_tune && report.in_tune.meters == lower.in_tune.meters,
+           "%.2f Hz at %d has moved a hole", pitches[note], scale->rate);
+    if (is_upper(note)) check_playable(note);
+    else EXPECT(report.in_tune.hz == lower.in_tune.hz, "%.2f Hz at %d has changed", pitches[note], scale->rate);
+    check_release(open_holes(note), 0.5);
+    check_key_decides(note, 0.5);
+  }
+}
+
+// A soft breath is flattest just under 4 kHz. From about there, a note is also drawn to any pitch
+// whose cycle is a whole number of the model's steps.
+static void check_high_notes(int rate) {
+  static Scale pair = {.name = "high", .count = 2, .semitones = {19}};
+  pair.rate = rate;
+  for (double hz = 3999; hz > 3700; hz -= 10) {
+    pair.lowest_hz = hz / exp2(19 / 12.0);
+    use_keyed_scale(&pair, 1);
+    check_playable(1);
+  }
+
+  for (int steps = 10; steps <= 24; steps++) {
+    for (double cents = -4; cents <= 4; cents += 0.5) {
+      pitches[1] = 2.0 * rate / steps * exp2(cents / 1200), pitches[0] = pitches[1] / 3;
+      reed_TuningOrProblem tuning = reed_Voice_set_up_registers(&voice, rate, (reed_F64Slice){pitches, 2}, 1);
+      EXPECT(tuning.kind == reed_TuningOrProblem_ok && tuning.ok.unreachable_count == 0,
+             "%.2f Hz at %d is given up", pitches[1], rate);
+    }
+  }
+}
+
+int main(int argc, char **argv) {
+  int trials = argc == 3 ? atoi(argv[2]) : 0;
+  if (trials > 0 && !strcmp(argv[1], "playing")) {
+    check_clarinet();
+    for (size_t i = 0; i < sizeof keyed_scales / sizeof *keyed_scales; i++) check_scale(&keyed_scales[i], trials);
+
+    static const Scale largest = {"largest", reed_max_sample_rate, reed_max_notes, 25.5, {0.56}};
+    use_keyed_scale(&largest, reed_max_notes / 2);
+  } else if (trials > 0 && !strcmp(argv[1], "scales")) {
+    check_ordinary_scales(trials);
+    check_high_notes(44100);
+    check_high_notes(48000);
+    for (int trial = 0; trial < 5 * trials; trial++) check_random_scale();
+  } else {
+    fputs("usage: key playing TRIALS | scales TRIALS\n", stderr);
+    return 2;
+  }
+
+  printf("%s: %d failures\n", argv[1], failures);
+  return failures > 0;
+}

@@ -6,7 +6,7 @@ must not panic
 
 import ./model/bore { max_notes }
 import ./model/instrument { Controls, Instrument, SampleRate }
-import ./model/tuner { Note, fingering, is_honest, tune }
+import ./model/tuner { Note, fingering, has_first_reason, is_honest, tune }
 
 // Why a voice couldn't be set up. An Int is the position of the note in the scale.
 pub type Problem =
@@ -79,6 +79,17 @@ export fn Voice.set_up_registers(
   claim if succeeds {
     every at in 0..scale.size {
       is_honest(result.notes[at], @instrument, fingering(at, lower_count), scale[at], sample_rate)
+    }
+  }
+
+  claim if succeeds {
+    every at in lower_count..scale.size {
+      has_first_reason(
+        result.notes[at],
+        scale[at],
+        result.notes[at - lower_count],
+        scale[at - lower_count],
+      )
     }
   }
 

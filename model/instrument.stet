@@ -119,11 +119,12 @@ pub fn Instrument.of(layout: Layout, rate: SampleRate) -> Instrument {
   }
 }
 
-// The breath, the lip and every finger are within `reach` of where they were before.
+// The breath, the lip, the key and every finger are within `reach` of where they were before.
 pub spec fn Instrument.has_glided(self, before: Instrument, reach: F64) -> Bool {
   @pace == before.pace
     and (@breath.level - before.breath.level).abs() <= reach
     and (@lip.level - before.lip.level).abs() <= reach
+    and @bore.register.has_glided(before.bore.register, reach)
     and every at in 0..max_holes { (@bore.cover(at) - before.bore.cover(at)).abs() <= reach }
 }
 
@@ -140,6 +141,11 @@ pub fn Instrument.aim(edit self, controls: Controls) {
   claim if controls.breath.is_finite() and controls.breath > 1.0 { @breath.target == 1.0 }
   claim if not controls.lip.is_finite() { identical(@lip, old @lip) }
   claim @has_glided(old self, 0.0)
+
+  spec is_key_read = (old @bore).has_key and controls.key.is_finite()
+  claim if is_key_read and controls.key <= 0.05 { @bore.register.key.target == 0.0 }
+  claim if is_key_read and controls.key >= 0.95 { @bore.register.key.target == 1.0 }
+  claim if not is_key_read { identical(@bore.register.key, old @bore.register.key) }
 
   @breath.aim(breath_of(controls.breath))
   if level_of(controls.lip) is some(lip) { @lip.aim(lip) }

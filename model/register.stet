@@ -34,7 +34,7 @@ pub type Register {
   pub readonly key: Glide,
   // Where the hole is, from `shortest_slide` to `longest_slide`. It glides straight from one note
   // to the next. If it followed the fingers and the key, a slur over the break would chirp.
-  pub readonly slide: Glide,
+  slide: Glide,
   // These follow the slide and the key through one more short lag. They go so fast that even their
   // turning back would otherwise be a jolt.
   place: Level,
@@ -61,8 +61,16 @@ fn slide_for(position: F64) -> Level {
   if share > 0.0 { min(share, 1.0) } else { 0.0 }
 }
 
+// The key and its hole are within `reach` of where they were before.
+pub spec fn Register.has_glided(self, before: Register, reach: F64) -> Bool {
+  (@key.level - before.key.level).abs() <= reach
+    and (@slide.level - before.slide.level).abs() <= reach
+}
+
 // `node` is where the hole belongs for her fingering, once the key is down.
 pub fn Register.aim(edit self, reading: F32, node: F64) {
+  claim @has_glided(old self, 0.0)
+
   if level_of(reading) is some(level) {
     if level <= release_reading { @key.aim(0.0) }
     if level >= press_reading { @key.aim(1.0) }
@@ -73,6 +81,8 @@ pub fn Register.aim(edit self, reading: F32, node: F64) {
 
 // `stretch` is what the lip does to the hole's distance from the reed.
 pub inline fn Register.move_key(edit self, pace: Pace, breath: Level, stretch: Stretch) {
+  claim @has_glided(old self, pace * 1.001)
+
   @key.advance(pace)
   @slide.advance(pace)
   quick_pace = min(4.0 * pace, 0.1)

@@ -60,6 +60,13 @@ fn fingered_as(note: NoteIndex, lower_count: NoteCount) -> NoteIndex {
 
 // Returns the readings that a note of either register is tuned for.
 pub fn fingering(note: NoteIndex, lower_count: NoteCount) -> Controls {
+  spec open_holes = if note < lower_count { note } else { note - lower_count }
+  claim result.breath == 0.5 and result.lip == 0.5
+  claim result.key == if note < lower_count { 0.0 } else { 1.0 }
+  claim every hole, cover in result.covers {
+    cover == if hole < open_holes { 0.0 } else { 1.0 }
+  }
+
   key: F32 = if note < lower_count { 0.0 } else { 1.0 }
   Controls { ..Controls.for_note(fingered_as(note, lower_count)), key }
 }
@@ -104,6 +111,13 @@ pub spec fn is_honest(
     :unreachable(_) => true
     :not_in_scale => false
   }
+}
+
+// An upper note to which one of its own two reasons applies is given the first that does.
+pub spec fn has_first_reason(verdict: Note, hz: F64, partner: Note, partner_hz: F64) -> Bool {
+  is_far = (1200.0 * (hz / (3.0 * partner_hz)).log2()).abs() > 120.0
+  if partner is :unreachable(_) { return verdict is :unreachable(:no_partner) }
+  not is_far or verdict is :unreachable(:not_a_twelfth)
 }
 
 // What `listen` would hear. Only claims call this, as the copy is too large for a small stack.
@@ -155,6 +169,17 @@ spec fn Tuner.is_honest_about(self, instrument: Instrument) -> Bool {
   }
 }
 
+spec fn Tuner.has_first_reasons(self) -> Bool {
+  every note in @lower_count..@scale.size {
+    has_first_reason(
+      @notes[note],
+      @scale[note],
+      @notes[note - @lower_count],
+      @scale[note - @lower_count],
+    )
+  }
+}
+
 // Builds the instrument for a scale, and returns what became of each note. The instrument is only
 // playable if some note is in tune.
 pub fn tune(
@@ -166,6 +191,15 @@ pub fn tune(
   require lower_count <= scale.size <= max_notes, scale.size <= 2 * lower_count
   claim every note in 0..scale.size {
     is_honest(result[note], instrument, fingering(note, lower_count), scale[note], rate)
+  }
+
+  claim every note in lower_count..scale.size {
+    has_first_reason(
+      result[note],
+      scale[note],
+      result[note - lower_count],
+      scale[note - lower_count],
+    )
   }
 
   claim every note in scale.size..max_notes { result[note] is :not_in_scale }
@@ -204,6 +238,7 @@ pub fn tune(
 // from the start, and those before it keep their holes.
 fn Tuner.build(edit self, edit instrument: Instrument, first: NoteCount) {
   claim @is_honest_about(instrument)
+  claim @has_first_reasons()
 
   for note in first..@scale.size {
     @lengths[note] = ideal_length(@scale[note], @rate)
@@ -238,6 +273,7 @@ fn Tuner.has_been_left_room(self, note: NoteIndex) -> Bool {
 // Gives each note its vent, from the lowest up, and gives up those that don't fit.
 fn Tuner.lay_out(edit self) -> Layout {
   claim @is_laid_out(result)
+  claim @has_first_reasons()
   claim @notes_left() <= (old self).notes_left()
 
   var layout = Layout()
@@ -329,6 +365,7 @@ fn Tuner.audition(edit self, edit instrument: Instrument, layout: Layout) -> Boo
   proved require @is_laid_out(layout)
   claim result or @notes_left() < (old self).notes_left()
   claim every note in 0..@scale.size { @is_given_up(note) or @is_honest_on(layout, note) }
+  claim if result and (old self).has_first_reasons() { @has_first_reasons() }
 
   var has_passed = true
   for note in 0..@scale.size {
@@ -338,6 +375,7 @@ fn Tuner.audition(edit self, edit instrument: Instrument, layout: Layout) -> Boo
     }
 
     invariant every done in 0..note { @is_given_up(done) or @is_honest_on(layout, done) }
+    invariant if has_passed and (old self).has_first_reasons() { @has_first_reasons() }
 
     if @notes[note] is :unreachable(_) { continue }
     match @hear(edit instrument, layout, note, tolerance_cents) {

@@ -146,6 +146,7 @@ export fn Voice.render(edit self, controls: Controls, edit block: [F32]) {
 
   @instrument.aim(controls)
   for at, edit sample in block {
+    // The instrument and the block stay in step with playing one sample at a time.
     invariant identical(@instrument, aimed.after(at))
     invariant every done in 0..at { block[done] == aimed.after(done).played().sample }
 

@@ -129,6 +129,8 @@ proof fn adds_no_energy(junction: Junction, a: F64, b: F64, air: F64) {
 
   // The energy that's gained is the pressure times this, which is zero but for rounding.
   prove (pressure * (2.0 + c * c) - 2.0 * (a + b + c * air)).abs() <= 1e-9
+
+  // So the junction adds none, and the drag only takes some away.
   prove energy(pressure - b, pressure - a, moved) <= energy(a, b, air) + 1e-6
   prove (junction.retention * moved) * (junction.retention * moved) <= moved * moved + 1e-7
 }

@@ -212,6 +212,7 @@ static void check_key_decides(int note, float breath) {
       controls.covers.data[random_below(lower_count)] = sqrt(random_share());
     play(controls, 0);
     fumble_key(&controls, 0.1 * random_share());
+    EXPECT(peak() < 0.75, "the key drives the sound up to the ceiling");
     controls.key = random_below(2);
     if (random_below(2)) play(controls, speaking_time(0) * random_share());
   }

@@ -1,7 +1,7 @@
 # Notes
 
 ## Open questions
-None.
+- The ticket gives upper notes no highest pitch, but wants each within 6 dB of its partner. Over 12 kHz the output's filter soon makes that impossible, so those are reported as too high. That only matters at rates where a lower note can go so high, such as 192 kHz. The alternative is to play them faintly.
 
 ## Rules that must always hold
 1. However wild the sensor readings, I never get a blast in my headphones.
@@ -19,8 +19,8 @@ None.
 - A hole is sealed from a cover of 0.95, and fully open up to 0.05.
 - A leak at a hole whose own note is up to an octave higher bends the note up toward that one, and leaves it at least half as loud. No leak blares, and the note comes back in tune once the hole is sealed.
 - The controls take about 15 ms to follow a jump in their readings. The size of a block doesn't affect the sound.
-- The lip bends the top note by about 35 cents each way, and lower notes by less. Over about 2 kHz it bends by more, which is up to 75 cents at 4 kHz.
-- An unreachable note gets no hole, and the other notes keep their fingerings. Its own fingering sounds the nearest reachable note below, or the lowest if there's none below.
+- The lip bends the top hole's note and every upper note by about 35 cents each way, and other notes by less. Over about 2 kHz it bends by more, which is up to 75 cents at 4 kHz.
+- An unreachable lower note gets no hole, and the other notes keep their fingerings. Its own fingering sounds the nearest reachable note below, or the lowest if there's none below.
 - A note is too low under 12 to 25 Hz, depending on the sample rate. It's too high over a quarter of the sample rate, or over about 10 kHz at 48 kHz.
 - Of two notes that are too close, the upper one is given up, unless the lower one is out of reach itself. At 48 kHz they have to be about 17 cents apart at 440 Hz, and twice that for each octave higher. Right at that limit, the rest of the scale can tip it either way.
 - A voice is silent until it's set up, and if none of its notes can be reached.
@@ -30,11 +30,11 @@ None.
 ### The register key
 - Of a scale's N notes, the first L form the lower register, and only those get holes. Upper note L + j is fingered like its partner, note j, with the key down.
 - Such a setup is refused unless L ≤ N ≤ 2L. A bad rate or scale is named first.
-- An upper note is tuned to the scale's own pitch, and is reported with its partner's hole. It's unreachable if its partner is, or else if it's over 120 cents from three times its partner's pitch in the scale, or else for any reason that a lower note can be.
+- An upper note is tuned to the scale's own pitch, and is reported with its partner's hole. It's unreachable if its partner is, or else if it's over 120 cents from three times its partner's pitch in the scale, or else for any reason that a lower note can be. But it needs no hole, so it's never too close, and it's also too high over 12 kHz.
 - Upper notes never cost a lower note its place. At 44.1 and 48 kHz, equal-tempered major and minor scales (L = 11) and semitone scales (L = 19) within 55 to 2,000 Hz lose no note.
-- The key is fully up at 0.05 or less, and after setup, and fully down from 0.95. Held part way, it may sound either register.
-- With the key down, a fingering that has no reachable upper note has no promised pitch. If no upper note is reachable, the key does nothing.
-- Upper notes speak from a breath of 0.2 to 1, and stay in their register at any lip. At a neutral lip they keep within 10 cents, up to 4 kHz.
+- The key is fully up at 0.05 or less, and after setup, and fully down from 0.95. It's a switch, which goes down at about 0.6 and up at about 0.4, and between those stays as it was.
+- With the key down, a fingering that has no reachable upper note has no promised pitch, but usually sounds an untuned twelfth. If no upper note is reachable, the key does nothing.
+- Upper notes speak from a breath of 0.2 to 1, within the limits below, and stay in their register at any lip. At a neutral lip they keep within 10 cents, up to 4 kHz.
 - They swell with the breath and bend with the lip, and half covering the next hole bends toward the next upper note.
 - At half breath, each peaks within 6 dB of its partner. From rest or by a slur, it reaches half its level within 40 ms plus 12 cycles of its partner.
 - A slur between any two notes, up or down across the registers, lands in tune without a new breath.

@@ -1,7 +1,7 @@
 # Notes
 
 ## Open questions
-- The ticket gives upper notes no highest pitch, but wants each within 6 dB of its partner. Over 12 kHz the output's filter soon makes that impossible, so those are reported as too high. That only matters at rates where a lower note can go so high, such as 192 kHz. The alternative is to play them faintly.
+- The ticket doesn't say how much a loud note gains when the volume is up. A full 12 dB would take the hardest breath to about 2, far over the ceiling of 0.75 that guards against a blast. So the ceiling stays, and loud peaks are rounded off under it, which makes those notes brighter and their swell smaller. The alternative is a ceiling that rises with the volume.
 
 ## Rules that must always hold
 1. However wild the sensor readings, I never get a blast in my headphones.
@@ -12,6 +12,8 @@
 6. The sound never stalls: asking for a block can't crash, hang or use the heap.
 7. With a clean fingering of a reachable note, the key alone decides which register I get, whatever I played before.
 8. However the key moves or misreads, it never clicks or blasts, and the note dies away as quickly as it would with no key.
+9. If I never set the volume, or only ever set it to 0, I get the very samples that I got before there was one.
+10. The volume never changes a note's pitch or register, or setup's report.
 
 ## Other rules
 - A reading below 0 or above 1 counts as 0 or 1. So a breath sensor that's stuck high plays as loudly as the hardest breath.
@@ -30,7 +32,7 @@
 ### The register key
 - Of a scale's N notes, the first L form the lower register, and only those get holes. Upper note L + j is fingered like its partner, note j, with the key down.
 - Such a setup is refused unless L ≤ N ≤ 2L. A bad rate or scale is named first.
-- An upper note is tuned to the scale's own pitch, and is reported with its partner's hole. It's unreachable if its partner is, or else if it's over 120 cents from three times its partner's pitch in the scale, or else for any reason that a lower note can be. But it needs no hole, so it's never too close, and it's also too high over 12 kHz.
+- An upper note is tuned to the scale's own pitch, and is reported with its partner's hole. It's unreachable if its partner is, or else if it's over 120 cents from three times its partner's pitch in the scale, or else for any reason that a lower note can be. But it needs no hole, so it's never too close.
 - Upper notes never cost a lower note its place. At 44.1 and 48 kHz, equal-tempered major and minor scales (L = 11) and semitone scales (L = 19) within 55 to 2,000 Hz lose no note.
 - The key is fully up at 0.05 or less, and after setup, and fully down from 0.95. It's a switch, which goes down at about 0.6 and up at about 0.4, and between those stays as it was.
 - With the key down, a fingering that has no reachable upper note has no promised pitch, but usually sounds an untuned twelfth. If no upper note is reachable, the key does nothing.
@@ -39,7 +41,15 @@
 - At half breath, each peaks within 6 dB of its partner. From rest or by a slur, it reaches half its level within 40 ms plus 12 cycles of its partner.
 - A slur between any two notes, up or down across the registers, lands in tune without a new breath.
 
+### The volume
+- It's any number of decibels from -40 to 12, and a new voice is at 0. Anything else is refused, and leaves the voice unchanged.
+- Turned down, everything is quieter by that many decibels. Turned up, everything is louder, and a note at a breath of 0.2 gains that many. Both hold to 0.1 dB in either register, and those notes keep their tone.
+- Turned up, any part of a wave that would pass 0.42 is rounded off, so that no sample passes 0.75 and a harder breath is still louder.
+- A sounding note moves smoothly to a new volume within 100 ms. Setting the same volume again changes nothing.
+- It outlasts any setup. After an accepted one it applies from the first sample, and so does one that's set between that setup and its first sample.
+
 ### Limits
+- An upper note over 12 kHz is too high at any sample rate, since the output's filter would leave it far quieter than its partner.
 - Breaths other than a half keep a note within about 10 cents, up to 4 kHz. Above that, a breath of 0.2 plays 10 to 17 cents flat, and from about 8.5 kHz may not speak. Such notes are still reported as in tune.
 - A leak from more than an octave above the note, even a cover of 0.93, may make it squeak or choke. So may half covering the hole for a leap of more than about 17 semitones. Firmware that would rather forgive that has to round its covers up to 1.
 - A scale of semitones loses notes that need a hole from about 2.5 kHz, at 44.1 or 48 kHz.

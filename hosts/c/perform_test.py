@@ -12,6 +12,11 @@ import wave
 
 phrase = "scale 48000 440\nhold 100 0.5 0.5 0\n"
 
+demo_hashes = {
+    "phrases/blues.txt": "ec81993fd44c84a47517b8ea80b1e72f4ecf3cf50a648f0946b29a6a3048076a",
+    "phrases/break.txt": "5d28f5dc1d6b953b4fa6b911db97f3f78157919cc1798074c1b10479b0e94f62",
+}
+
 
 def run_on(source, sound):
     return subprocess.run([os.environ["PERFORM"], source, sound], capture_output=True, text=True)
@@ -33,6 +38,14 @@ def perform(script):
         with wave.open(str(sound)) as wav:
             count = wav.getnframes()
             return run, wav.getframerate(), struct.unpack(f"<{count}h", wav.readframes(count))
+
+
+def hash_of_sound(script):
+    with tempfile.TemporaryDirectory() as folder:
+        source, sound = pathlib.Path(folder, "in.txt"), pathlib.Path(folder, "out.wav")
+        source.write_text(script)
+        run_on(source, sound).check_returncode()
+        return hashlib.sha256(sound.read_bytes()).hexdigest()
 
 
 def strength(samples, rate, hz):
@@ -65,14 +78,9 @@ class Perform(unittest.TestCase):
         self.assertTrue(0.3 < max(map(abs, samples)) / 32767 < 0.6)
         self.assertEqual(set(samples[-4000:]), {0})
 
-    def test_the_demo_is_the_very_file_that_it_was_before_there_was_a_key(self):
-        with tempfile.TemporaryDirectory() as folder:
-            sound = pathlib.Path(folder, "out.wav")
-            self.assertEqual(run_on("phrases/blues.txt", sound).returncode, 0)
-            self.assertEqual(
-                hashlib.sha256(sound.read_bytes()).hexdigest(),
-                "ec81993fd44c84a47517b8ea80b1e72f4ecf3cf50a648f0946b29a6a3048076a",
-            )
+    def test_the_demos_are_the_very_files_that_they_have_always_been(self):
+        for path, expected in demo_hashes.items():
+            self.assertEqual(hash_of_sound(pathlib.Path(path).read_text()), expected, path)
 
     def test_unreachable_notes_are_named_and_the_rest_is_played(self):
         run, _, samples = perform("scale 48000 5 440 440.5 20000\nhold 100 0.5 0.5 1\n")

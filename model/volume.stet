@@ -1,0 +1,60 @@
+// Makes the instrument's samples quieter or louder. It comes after the instrument, so neither the
+// reed nor the tuner ever hears it.
+
+import ./glide { Glide, Pace }
+import ./output { ceiling }
+
+// The range of a voice's volume, in decibels.
+export const min_volume = -40.0
+export const max_volume = 12.0
+
+pub type Decibels = F64 where min_volume <= it <= max_volume
+
+// The gain at the top of the glide's range. It's a power of two, so that a gain of 1 is exact.
+const full_gain = 4.0
+
+pub type Gain = F64 where 0.0 <= it <= full_gain
+
+// Turned up, a wave keeps its shape as far as this. At the highest volume, the loudest note at a
+// breath of 0.2 peaks at about 0.37.
+const knee = 0.42
+
+pub type Volume { glide: Glide, has_played: Bool }
+
+pub fn Volume.new() -> Volume { Volume { glide: Glide(1.0 / full_gain), has_played: false } }
+
+pub fn Volume.aim(edit self, decibels: Decibels) {
+  @glide.aim(10.0.pow(decibels / 20.0) / full_gain)
+  if not @has_played { @restart() }
+}
+
+// Skips the glide, for an instrument that's yet to play its first sample.
+pub fn Volume.restart(edit self) {
+  @glide = Glide(@glide.target)
+  @has_played = false
+}
+
+// Moves on by one sample.
+pub inline fn Volume.advance(edit self, pace: Pace) {
+  @has_played = true
+  if @glide.is_moving() { @glide.advance(pace) }
+}
+
+pub fn Volume.gain(self) -> Gain { full_gain * @glide.level }
+
+// Takes one of the instrument's samples, and returns the one that she hears.
+pub fn amplified(sample: F32, gain: Gain) -> F32 {
+  sound = gain * F64(sample)
+  if gain <= 1.0 or sound.abs() <= knee { return F32(sound) }
+  size = F32(rounded_off(sound.abs(), gain))
+  if sound < 0.0 { -size } else { size }
+}
+
+// Fits all that's over the knee in under the ceiling. Cutting it off there would click, and stop
+// the note from swelling. This curve leaves the knee with no corner, and always rises. It bends
+// just enough to take the ceiling to itself, so it straightens out as the gain falls to 1.
+fn rounded_off(size: F64, gain: Gain) -> F64 {
+  bend = 1.0 / (F64(ceiling) - knee) - 1.0 / (gain * F64(ceiling) - knee)
+  excess = size - knee
+  knee + excess / (1.0 + bend * excess)
+}

@@ -7,6 +7,7 @@ must not panic
 import ./model/bore { max_notes }
 import ./model/instrument { Controls, Instrument, SampleRate }
 import ./model/tuner { Note, fingering, has_first_reason, is_honest, tune }
+import ./model/volume { Decibels, Volume, amplified }
 
 // Why a voice couldn't be set up. An Int is the position of the note in the scale.
 pub type Problem =
@@ -26,10 +27,12 @@ pub data Tuning {
 }
 
 // It owns no memory, so C can keep it anywhere and needn't free it.
-pub type Voice { instrument: Instrument, is_playable: Bool }
+pub type Voice { instrument: Instrument, is_playable: Bool, volume: Volume }
 
-// Makes a voice, which is silent until it's set up.
-export fn Voice.new() -> Voice { Voice { instrument: Instrument(), is_playable: false } }
+// Makes a voice, which is silent until it's set up. Its volume is 0.
+export fn Voice.new() -> Voice {
+  Voice { instrument: Instrument(), is_playable: false, volume: Volume() }
+}
 
 spec fn is_usable(sample_rate: Int, scale: [F64]) -> Bool {
   8000 <= sample_rate <= 192_000
@@ -118,7 +121,16 @@ export fn Voice.set_up_registers(
 
   notes = tune(edit @instrument, scale, lower_count, rate)
   @is_playable = notes.any(note => note is :in_tune(_))
+  @volume.restart()
   Tuning { unreachable_count: notes.count(note => note is :unreachable(_)), notes }
+}
+
+// Sets the volume, from -40 to 12 decibels, which outlasts any setup. It's quick enough for an
+// audio callback, and a sounding note glides to it. Returns false for any other value, and changes
+// nothing.
+export fn Voice.set_volume(edit self, decibels: F64) -> Bool {
+  @volume.aim(Decibels.of(decibels) else return false)
+  true
 }
 
 // Fills a block of any size with the next mono samples, as the controls glide to these readings.
@@ -126,12 +138,15 @@ export fn Voice.render(edit self, controls: Controls, edit block: [F32]) {
   // The limit is spelled out, so that raising `ceiling` breaks the proof.
   claim every sample in block { -0.75 <= sample <= 0.75 }
 
-  // The firmware gets the very samples that setup would hear, wherever the block ends.
+  // The firmware gets the very samples that setup would hear, at its volume, wherever the block
+  // ends.
   spec aimed = (old @instrument).aimed_at(controls)
+  spec start = old @volume
   claim @is_playable == old @is_playable
   claim if @is_playable {
     identical(@instrument, aimed.after(block.size))
-      and every at, sample in block { sample == aimed.after(at).played().sample }
+      and identical(@volume, start.after(block.size, aimed.pace))
+      and every at, sample in block { sample == heard(aimed, start, at) }
   } else {
     every sample in block { sample == 0.0 }
   }
@@ -145,11 +160,18 @@ export fn Voice.render(edit self, controls: Controls, edit block: [F32]) {
   }
 
   @instrument.aim(controls)
+  pace = @instrument.pace
   for at, edit sample in block {
     // The instrument and the block stay in step with playing one sample at a time.
     invariant identical(@instrument, aimed.after(at))
-    invariant every done in 0..at { block[done] == aimed.after(done).played().sample }
+    invariant identical(@volume, start.after(at, pace))
+    invariant every done in 0..at { block[done] == heard(aimed, start, done) }
 
-    sample = @instrument.next_sample()
+    @volume.advance(pace)
+    sample = amplified(@instrument.next_sample(), @volume.gain())
   }
+}
+
+spec fn heard(instrument: Instrument, start: Volume, at: Int) -> F32 {
+  amplified(instrument.after(at).played().sample, start.after(at + 1, instrument.pace).gain())
 }

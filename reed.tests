@@ -108,3 +108,77 @@ test "with no upper note in reach, it's the plain voice whatever the key reads" 
       == plain.play(Controls.for_note(1), 2000)
   }
 }
+
+fn voice_at(decibels: F64) -> Voice {
+  var voice = Voice()
+  expect voice.set_volume(decibels)
+  _ = voice.set_up(48_000, triad)
+  voice
+}
+
+test "a bad volume is refused, and the note goes on" {
+  var voice = voice_at(-6.0)
+  _ = voice.play(Controls.for_note(1), 3000)
+  var untouched = copy voice
+  for decibels in [12.01, -40.01, 12.000000000000002, F64.nan(), F64.infinity(), -F64.infinity()] {
+    expect not voice.set_volume(decibels)
+    expect voice.play(Controls.for_note(1), 500) == untouched.play(Controls.for_note(1), 500)
+  }
+}
+
+test "a volume of 0 leaves the instrument's own samples" {
+  var voice = voice_for(triad)
+  hardest = Controls { ..Controls.for_note(2), breath: 1.0 }
+  var instrument = voice.instrument.aimed_at(hardest)
+  for decibels in [0.0, -0.0, 0.0] {
+    for sample in voice.play(hardest, 2000) {
+      expect sample.bits() == instrument.next_sample().bits()
+    }
+
+    expect voice.set_volume(decibels)
+  }
+}
+
+test "setting the same volume before every block changes no sample, even as it glides" {
+  decibels = each(-40.0, 12.0)
+  var whole = voice_for(triad)
+  _ = whole.play(Controls.for_note(1), 3000)
+  var cut = copy whole, joined = List<F32>()
+  for size in [0, 1, 63, 1000, 0, 3936, 1000] {
+    expect cut.set_volume(decibels)
+    joined.append(cut.play(Controls.for_note(1), size))
+  }
+
+  expect whole.set_volume(decibels)
+  expect joined == whole.play(Controls.for_note(1), 6000)
+}
+
+test "a refused setup lets the volume glide on, and an accepted one takes it straight there" {
+  var voice = voice_at(12.0)
+  _ = voice.play(Controls.for_note(1), 3000)
+  expect voice.set_volume(-40.0)
+  _ = voice.play(Controls.for_note(1), each(0, 100))
+  before = voice
+  expect voice.set_up(7999, triad) fails :bad_sample_rate
+  expect voice == before
+
+  _ = voice.set_up(48_000, triad)
+  expect voice == voice_at(-40.0)
+}
+
+test "a volume that's set just after setup applies from the first sample too" {
+  var voice = voice_at(12.0)
+  _ = voice.play(Controls.for_note(1), 0)
+  expect voice.set_volume(-40.0)
+  var quiet = voice_at(-40.0)
+  expect voice.play(Controls.for_note(1), 3000) == quiet.play(Controls.for_note(1), 3000)
+}
+
+test "a voice with no playable note is silent at any volume, and keeps it" {
+  var voice = Voice()
+  _ = voice.set_up(48_000, [1.0])
+  expect voice.set_volume(12.0)
+  expect voice.play(Controls.for_note(0), 500).all(sample => sample == 0.0)
+  _ = voice.set_up(48_000, triad)
+  expect voice == voice_at(12.0)
+}

@@ -73,7 +73,7 @@ inline fn Turbulence.next(edit self) -> F64 {
 
 pub type Instrument {
   steps_per_sample: Int,
-  pace: Pace,
+  pub readonly pace: Pace,
   breath: Glide,
   lip: Glide,
   turbulence: Turbulence,

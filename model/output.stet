@@ -3,7 +3,8 @@
 import math { pi, tau }
 import ./glide { Level }
 
-// No sample is ever farther from zero than this. The hardest breath peaks at about 0.5.
+// No sample is ever farther from zero than this, at any volume. At a volume of 0, the hardest
+// breath peaks at about 0.5.
 export const ceiling: F32 = 0.75
 
 const gain = 0.35

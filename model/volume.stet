@@ -58,3 +58,15 @@ fn rounded_off(size: F64, gain: Gain) -> F64 {
   excess = size - knee
   knee + excess / (1.0 + bend * excess)
 }
+
+// The rest says what `advance` does as values, for claims to name.
+
+fn Volume.advanced(self, pace: Pace) -> Volume {
+  var volume = copy self
+  volume.advance(pace)
+  volume
+}
+
+pub spec fn Volume.after(self, samples: Int, pace: Pace) -> Volume {
+  if samples <= 0 { self } else { @after(samples - 1, pace).advanced(pace) }
+}

@@ -5,6 +5,7 @@
 //   registers RATE L HZ HZ ...         in place of scale, with L notes in the lower register
 //   hold MS BREATH LIP FINGERS [KEY]   jumps to these readings, and holds them
 //   ramp MS BREATH LIP FINGERS [KEY]   moves evenly to these readings
+//   volume DB                          sets the volume, from -40 to 12 decibels, and takes no time
 // FINGERS is how many holes are open. 2 plays note 2, and 2.5 half covers the next hole.
 // KEY is the register key, which is 0 (up) if it's left out. With 1 (down), 2 plays note L + 2.
 
@@ -112,6 +113,12 @@ static bool set_up(bool has_registers) {
   return tuning.ok.unreachable_count == 0;
 }
 
+static void set_volume(void) {
+  double decibels;
+  if (read_numbers(&decibels, 1) < 1) refuse("expected DB");
+  if (!reed_Voice_set_volume(&voice, decibels)) refuse("the volume has to be from -40 to 12");
+}
+
 static double between(double from, double to, double share) {
   return share < 1 ? from + share * (to - from) : to;
 }
@@ -181,6 +188,7 @@ int main(int argc, char **argv) {
     else if (rate == 0) refuse("expected scale");
     else if (!strcmp(command, "hold")) perform(samples, &pose, false);
     else if (!strcmp(command, "ramp")) perform(samples, &pose, true);
+    else if (!strcmp(command, "volume")) set_volume();
     else refuse("expected hold or ramp");
   }
 

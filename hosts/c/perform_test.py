@@ -4,6 +4,7 @@ import hashlib
 import math
 import os
 import pathlib
+import re
 import struct
 import subprocess
 import tempfile
@@ -11,6 +12,8 @@ import unittest
 import wave
 
 phrase = "scale 48000 440\nhold 100 0.5 0.5 0\n"
+two_notes = "scale 48000 220 246.94\n"
+held = "hold 500 0.5 0.5 0\n"
 
 demo_hashes = {
     "phrases/blues.txt": "ec81993fd44c84a47517b8ea80b1e72f4ecf3cf50a648f0946b29a6a3048076a",
@@ -82,6 +85,19 @@ class Perform(unittest.TestCase):
         for path, expected in demo_hashes.items():
             self.assertEqual(hash_of_sound(pathlib.Path(path).read_text()), expected, path)
 
+    def test_a_volume_of_0_changes_no_byte_of_the_demos(self):
+        for path, expected in demo_hashes.items():
+            script = pathlib.Path(path).read_text()
+            after_each_command = re.sub(r"(?m)^[a-z].*$", r"\g<0>\nvolume 0", script)
+            self.assertGreater(after_each_command.count("volume 0"), 20)
+            self.assertEqual(hash_of_sound(after_each_command), expected, path)
+
+    def test_a_volume_line_turns_the_rest_down_and_takes_no_time(self):
+        run, _, samples = perform(f"{two_notes}{held}volume -6\n{held}")
+        self.assertEqual((run.returncode, len(samples)), (0, 48000))
+        ratio = math.hypot(*samples[36000:]) / math.hypot(*samples[12000:24000])
+        self.assertAlmostEqual(20 * math.log10(ratio), -6, delta=0.1)
+
     def test_unreachable_notes_are_named_and_the_rest_is_played(self):
         run, _, samples = perform("scale 48000 5 440 440.5 20000\nhold 100 0.5 0.5 1\n")
         self.assertEqual(run.returncode, 1)
@@ -146,6 +162,12 @@ class Perform(unittest.TestCase):
             ("scale 48000 440\nhold 1 1", "line 2: expected MS BREATH LIP FINGERS"),
             ("scale 48000 440\nhold 1e12 1 1 1", "line 2: that length won't fit"),
             (phrase + "hold 1", "line 3: expected MS BREATH LIP FINGERS"),
+            (f"{two_notes}{held}volume 13\n{held}", "line 3: the volume has to be from -40 to 12"),
+            (f"{two_notes}{held}volume nan\n{held}", "line 3: the volume has to be from -40 to 12"),
+            (f"{two_notes}{held}volume\n{held}", "line 3: expected DB"),
+            (f"{two_notes}{held}volume -6 1\n{held}", "line 3: too many numbers"),
+            (f"{two_notes}{held}volume -6dB\n{held}", "line 3: expected a number"),
+            (f"volume -6\n{two_notes}{held}{held}", "line 1: expected scale"),
         ]:
             run, _, _ = perform(script)
             self.assertEqual((run.returncode, run.stderr), (2, message + "\n"))

@@ -1,0 +1,245 @@
+// Plays the built library beside a twin whose volume is never set, and checks NOTES.md's rules for
+// the volume from the sound alone.
+
+#include "studio.h"
+
+static reed_Voice twin;
+static float twin_sound[sizeof sound / sizeof *sound];
+
+static double decibels_of(double gain) { return 20 * log10(gain); }
+
+static void set_volume(double decibels) {
+  EXPECT(reed_Voice_set_volume(&voice, decibels), "%g dB is refused", decibels);
+}
+
+// Starts a new recording of each voice.
+static void play_both(reed_Controls controls, double seconds) {
+  play(controls, seconds);
+  reed_Voice_render(&twin, &controls, (reed_MutableF32Slice){twin_sound, sound_size});
+}
+
+// Starts both from rest, gives the note time to settle, and then records a stretch of it.
+static void hold_both(int note, float breath, double decibels) {
+  voice = twin = at_rest;
+  set_volume(decibels);
+  play_both(fingering(note, breath), 0.1 + 40 / pitches[note]);
+  play_both(fingering(note, breath), 0.1 + 14 / pitches[note]);
+}
+
+// Each sample is the twin's at this volume, and so the tone and the pitch are the twin's too.
+static void check_follows_twin(double decibels) {
+  double gain = pow(10, decibels / 20);
+  int strays = 0;
+  for (int i = 0; i < sound_size; i++) strays += !(fabs(sound[i] - gain * twin_sound[i]) <= 1e-6 * fabs(sound[i]));
+  EXPECT(strays == 0 && peak() > 0, "%d samples at %d aren't %g dB from the twin's", strays, scale->rate, decibels);
+}
+
+static void check_peak(int note, float breath, double decibels, double expected) {
+  hold_both(note, breath, decibels);
+  check_follows_twin(decibels);
+  EXPECT(fabs(decibels_of(peak() / expected)) < 0.1, "note %d peaks at %.4f at %g dB", note, peak(), decibels);
+}
+
+static void check_levels(void) {
+  check_peak(5, 0.5, 0, 0.204);
+  check_peak(5, 1, 0, 0.406);
+  check_peak(5, 1, -20, 0.0406);
+  check_peak(5, 0.5, -20, 0.0204);
+  EXPECT(fabs(cents_above(246.94)) <= 2, "note 5 is out of tune at -20 dB");
+  check_peak(5, 0.5, -40, 0.00204);
+  EXPECT(fabs(cents_above(246.94)) <= 2, "note 5 is out of tune at -40 dB");
+
+  check_peak(0, 0.2, 0, 0.058);
+  check_peak(0, 0.2, 6, 0.116);
+  check_peak(0, 0.2, 12, 0.232);
+  hold_both(11, 0.2, 4.5);
+  check_follows_twin(4.5);
+}
+
+static void check_refusals(void) {
+  static const double refused[] = {12.01, -40.01, NAN, INFINITY, -INFINITY};
+  hold_both(5, 0.5, -6);
+  for (int i = 0; i < 5; i++) {
+    EXPECT(!reed_Voice_set_volume(&voice, refused[i]), "%g dB is accepted", refused[i]);
+    play_both(fingering(5, 0.5), 0.05);
+    check_follows_twin(-6);
+  }
+}
+
+static void check_same_report(reed_TuningOrProblem ours, reed_TuningOrProblem twins) {
+  if (ours.kind != reed_TuningOrProblem_ok || twins.kind != reed_TuningOrProblem_ok) abort();
+  for (int note = 0; note < reed_max_notes; note++) {
+    reed_Note a = ours.ok.notes.data[note], b = twins.ok.notes.data[note];
+    EXPECT(a.kind == b.kind && (a.kind != reed_Note_in_tune || !memcmp(&a.in_tune, &b.in_tune, sizeof a.in_tune)),
+           "note %d's report isn't the twin's", note);
+  }
+}
+
+static void check_through_setup(double decibels, float breath) {
+  reed_F64Slice notes = {pitches, scale->count}, two_notes = {(double[]){220, 246.94}, 2};
+  reed_Voice_new(&voice);
+  reed_Voice_new(&twin);
+  set_volume(decibels);
+  play_both(fingering(0, breath), 0.01);
+  EXPECT(peak() == 0, "a voice sounds before it's set up");
+
+  check_same_report(reed_Voice_set_up_registers(&voice, scale->rate, notes, lower_count),
+                    reed_Voice_set_up_registers(&twin, scale->rate, notes, lower_count));
+  play_both(fingering(0, breath), 0.3);
+  check_follows_twin(decibels);
+
+  check_same_report(reed_Voice_set_up(&voice, scale->rate, two_notes), reed_Voice_set_up(&twin, scale->rate, two_notes));
+  play_both(fingering(0, breath), 0.3);
+  check_follows_twin(decibels);
+
+  EXPECT(reed_Voice_set_up(&voice, 7999, two_notes).kind == reed_TuningOrProblem_failed, "7,999 is accepted");
+  play_both(fingering(0, breath), 0.3);
+  check_follows_twin(decibels);
+}
+
+// How loud and how sharp a note is when it's simply held, at the volume that makes it most so.
+typedef struct { int note; float breath; double peak, corner; } Held;
+
+// The highest volume needn't be the sharpest, since it may round off the wave's own corner.
+static Held held_up_to(double most_decibels, int note, float breath) {
+  Held held = {.note = note, .breath = breath};
+  voice = at_rest;
+  hold(fingering(note, breath), pitches[note]);
+  for (double decibels = 0; decibels <= most_decibels; decibels += 3) {
+    set_volume(decibels);
+    play(fingering(note, breath), 0.1);
+    play(fingering(note, breath), 0.03 + 4 / pitches[note]);
+    held.peak = fmax(held.peak, peak()), held.corner = fmax(held.corner, sharpness());
+  }
+  return held;
+}
+
+static void check_no_click(Held held) {
+  double corner = sharpness() / held.corner, bump = peak() / held.peak;
+  EXPECT(corner < 1.5 && bump < 1.05, "note %d clicks at breath %.1f: %.2f, %.2f", held.note, held.breath, corner, bump);
+}
+
+// Changes the volume under a held note, which at the new volume has to be too soft to round off.
+static void check_change(Held held, double decibels) {
+  // The recording starts before the change, so that a jump at that moment is in it.
+  reed_Controls controls = fingering(held.note, held.breath);
+  play(controls, 0.001 + random_share() / pitches[held.note]);
+  set_volume(decibels);
+  play_on(controls, 0.1);
+  check_no_click(held);
+
+  reed_Voice_render(&twin, &controls, (reed_MutableF32Slice){twin_sound, sound_size});
+  play_both(controls, 0.05);
+  check_follows_twin(decibels);
+}
+
+// Throws the volume from end to end, or all over its range, as a bad knob would.
+static void check_shaken_volume(Held held) {
+  reed_Controls controls = fingering(held.note, held.breath);
+  double pause = 0.0001 * pow(300, random_share());
+  bool is_from_end_to_end = random_below(2);
+  play(controls, 0.001);
+  for (int turn = 0; sound_size < 0.3 * scale->rate; turn++) {
+    set_volume(-40 + 52 * (is_from_end_to_end ? turn % 2 : random_share()));
+    play_on(controls, pause);
+  }
+  check_no_click(held);
+}
+
+static void check_moving_volume(int note) {
+  Held ordinary = held_up_to(0, note, 0.5), soft = held_up_to(12, note, 0.2), hard = held_up_to(12, note, 1);
+  hold_both(note, 0.5, 0);
+  check_change(ordinary, -40);
+  check_change(ordinary, 0);
+
+  hold_both(note, 0.2, -40);
+  check_change(soft, 12);
+  check_shaken_volume(soft);
+
+  hold_both(note, 1, 12);
+  check_change(hard, 0);
+  hold_both(note, 1, 12);
+  check_change(hard, -40);
+  check_shaken_volume(hard);
+}
+
+static double power(void) {
+  double sum = 0;
+  for (int i = 0; i < sound_size; i++) sum += sound[i] * sound[i];
+  return sum / sound_size;
+}
+
+// Even the hardest breath is louder at each step up, and keeps its pitch and register.
+static void check_loud_note(int note) {
+  hold_both(note, 1, 0);
+  double cents = cents_above(pitches[note]);
+  for (double decibels = 3; decibels <= 12; decibels += 3) {
+    double last_peak = peak(), last_power = power();
+    hold_both(note, 1, decibels);
+    double gained = decibels_of(sqrt(power() / last_power)), drift = cents_above(pitches[note]) - cents;
+    EXPECT(gained > 0 && last_peak < peak() && peak() < 0.75, "%.2f Hz gains %.2f dB and peaks at %.3f at %g dB",
+           pitches[note], gained, peak(), decibels);
+    EXPECT(fabs(drift) < 0.5, "%.2f Hz at %d moves by %.2f cents at %g dB", pitches[note], scale->rate, drift, decibels);
+  }
+}
+
+static void check_held_note(int note) {
+  hold_both(note, 0.2, 12);
+  check_follows_twin(12);
+  double decibels = -40 * random_share();
+  hold_both(note, 1, decibels);
+  check_follows_twin(decibels);
+  check_loud_note(note);
+}
+
+static void check_scale(void) {
+  for (int note = 0; note < scale->count; note++) {
+    check_held_note(note);
+    check_moving_volume(note);
+  }
+}
+
+// The top notes of a wide scale are the loudest that a soft breath plays.
+static void check_random_scale(void) {
+  static Scale drawn = {.name = "random"};
+  scale = &drawn;
+  drawn.rate = (int)(reed_min_sample_rate * pow(24, random_share()));
+  lower_count = random_below(2) * (1 + random_below(3));
+  drawn.count = lower_count ? 2 * lower_count : 1 + random_below(4);
+  pitches[0] = 25 * pow(200, random_share());
+  for (int note = 1; note < drawn.count; note++)
+    pitches[note] = is_upper(note) ? 3 * pitches[open_holes(note)]
+                                   : pitches[note - 1] * pow(lower_count ? 1.7 : 8, random_share());
+
+  check_report();
+  reed_F64Slice notes = {pitches, drawn.count};
+  reed_Tuning tuning = reed_Voice_set_up_registers(&twin, drawn.rate, notes, lower_count ? lower_count : drawn.count).ok;
+  for (int note = 0; note < drawn.count; note++)
+    if (tuning.notes.data[note].kind == reed_Note_in_tune) check_held_note(note);
+}
+
+static void check_cases(void) {
+  use_keyed_scale(&keyed_scales[1].scale, keyed_scales[1].lower_count);
+  check_levels();
+  check_refusals();
+  check_through_setup(-40, 0.5);
+  check_through_setup(12, 0.2);
+}
+
+int main(int argc, char **argv) {
+  if (argc == 2 && !strcmp(argv[1], "rules")) {
+    check_cases();
+    for (size_t i = 0; i < sizeof scales / sizeof *scales; i++) use_scale(&scales[i]), check_scale();
+  } else if (argc == 2 && !strcmp(argv[1], "keyed")) {
+    for (size_t i = 0; i < sizeof keyed_scales / sizeof *keyed_scales; i++)
+      use_keyed_scale(&keyed_scales[i].scale, keyed_scales[i].lower_count), check_scale();
+  } else if (argc == 3 && !strcmp(argv[1], "scales") && atoi(argv[2]) > 0) {
+    for (int trial = atoi(argv[2]); trial > 0; trial--) check_random_scale();
+  } else {
+    fputs("usage: volume rules | keyed | scales TRIALS\n", stderr);
+    return 2;
+  }
+
+  printf("%s: %d failures\n", argv[1], failures);
+  return failures > 0;
+}

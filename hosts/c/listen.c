@@ -9,15 +9,18 @@ _Static_assert(sizeof(reed_Voice) < 59500, "a voice is larger than README.md say
 
 static void check_tuning_and_swell(int note) {
   static const float breaths[] = {0.2, 0.3, 0.5, 0.7, 1};
-  double softer = 0.005;
+  double softer = 0.005, softer_power = 0;
   for (int i = 0; i < 5; i++) {
     voice = at_rest;
     hold(fingering(note, breaths[i]), pitches[note]);
     double cents = cents_above(pitches[note]);
     EXPECT(fabs(cents) <= (breaths[i] == 0.5 ? 2 : 10), "note %d is %.2f cents off at breath %.1f",
            note, cents, breaths[i]);
-    EXPECT(peak() > 1.3 * softer, "note %d doesn't swell at breath %.1f", note, breaths[i]);
-    softer = peak();
+
+    // Turned up, the peaks have little room under the ceiling, so each step has to add half a decibel of power.
+    bool swells = chosen_volume() > 0 ? peak() > softer && power() > 1.13 * softer_power : peak() > 1.3 * softer;
+    EXPECT(swells, "note %d doesn't swell at breath %.1f", note, breaths[i]);
+    softer = peak(), softer_power = power();
   }
 }
 
@@ -108,7 +111,7 @@ static void check_wild_readings(void) {
     hold(fingering(note, 1), pitches[note]);
     hardest = fmax(hardest, peak());
   }
-  EXPECT(0.35 < hardest && hardest < 0.55, "the hardest breath peaks at %.2f", hardest);
+  EXPECT(0.35 < hardest && hardest < (chosen_volume() > 0 ? 0.73 : 0.55), "the hardest breath peaks at %.2f", hardest);
 
   reed_Controls controls = fingering(0, 1);
   for (int block = 0; block < 1500; block++) {

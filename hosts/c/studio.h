@@ -93,6 +93,12 @@ static inline double peak(void) {
   return most;
 }
 
+static inline double power(void) {
+  double sum = 0;
+  for (int i = 0; i < sound_size; i++) sum += sound[i] * sound[i];
+  return sum / sound_size;
+}
+
 // Returns how unlike itself the sound is after a lag, which is about 1 for noise and 0 for a period.
 static inline double mismatch(int lag) {
   double difference = 0, energy = 0;
@@ -152,10 +158,14 @@ static inline int random_below(int limit) { return (int)(random_share() * limit)
 // Once the breath stops, a note has this many seconds to fall by 60 dB.
 static inline double dying_time(void) { return 0.052 + 11 / pitches[0]; }
 
+// listen.c, fingers.c and key.c can be run with the volume up, by putting its decibels in VOLUME.
+static inline double chosen_volume(void) { return getenv("VOLUME") ? atof(getenv("VOLUME")) : 0; }
+
 // Sets up a scale that may be partly out of reach, and checks the report against the sound. Returns
 // how many notes were out of reach.
 static inline int check_report(void) {
   reed_Voice_new(&at_rest);
+  if (chosen_volume() != 0 && !reed_Voice_set_volume(&at_rest, chosen_volume())) abort();
   reed_F64Slice notes = {pitches, scale->count};
   reed_TuningOrProblem tuning = lower_count
     ? reed_Voice_set_up_registers(&at_rest, scale->rate, notes, lower_count)

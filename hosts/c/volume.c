@@ -163,12 +163,6 @@ static void check_moving_volume(int note) {
   check_shaken_volume(hard);
 }
 
-static double power(void) {
-  double sum = 0;
-  for (int i = 0; i < sound_size; i++) sum += sound[i] * sound[i];
-  return sum / sound_size;
-}
-
 // Even the hardest breath is louder at each step up, and keeps its pitch and register.
 static void check_loud_note(int note) {
   hold_both(note, 1, 0);

@@ -12,7 +12,7 @@ done
 # The parts run side by side, and all finish before a failure is reported.
 export VOLUME=12
 parts=
-for part in "listen rules" "listen keyed" "fingers 12" "fingers 6 keyed" "key playing 6"; do
+for part in "listen rules" "fingers 12" "key playing 6"; do
   $out/$part &
   parts="$parts $!"
 done

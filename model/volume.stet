@@ -10,6 +10,8 @@ export const max_volume = 12.0
 
 pub type Decibels = F64 where min_volume <= it <= max_volume
 
+const ln_of_ten = 10.0.ln()
+
 // The gain at the top of the glide's range. It's a power of two, so that a gain of 1 is exact.
 const full_gain = 4.0
 
@@ -24,8 +26,19 @@ pub type Volume { glide: Glide, has_played: Bool }
 pub fn Volume.new() -> Volume { Volume { glide: Glide(1.0 / full_gain), has_played: false } }
 
 pub fn Volume.aim(edit self, decibels: Decibels) {
-  @glide.aim(10.0.pow(decibels / 20.0) / full_gain)
+  @glide.aim(gain_of(decibels) / full_gain)
   if not @has_played { @restart() }
+}
+
+// Returns 10 ^ (decibels / 20), as the 64th power of a short series for e ^ x. The prover can't
+// follow `pow`, and has to see that the gain is in range, and that 0 gives exactly 1.
+fn gain_of(decibels: Decibels) -> F64 {
+  claim 0.0099 <= result <= 3.99
+  claim if decibels == 0.0 { result == 1.0 }
+
+  x = decibels * (ln_of_ten / 20.0 / 64.0)
+  root = 1.0 + x * (1.0 + x / 2.0 * (1.0 + x / 3.0 * (1.0 + x / 4.0 * (1.0 + x / 5.0))))
+  root.powi(64)
 }
 
 // Skips the glide, for an instrument that's yet to play its first sample.

@@ -8,6 +8,13 @@ fn playing_at(decibels: Decibels) -> Volume {
   volume
 }
 
+test "the series gives the gain that `pow` does" {
+  for hundredths in -4000..=1200 {
+    decibels = F64(hundredths) / 100.0
+    expect (gain_of(decibels) / 10.0.pow(decibels / 20.0)).is_near(1.0, 2e-8)
+  }
+}
+
 test "a soft note gains the volume's decibels, from the first sample" {
   for tenths in -400..=120 {
     var volume = Volume()

@@ -31,6 +31,8 @@ pub type Voice { instrument: Instrument, is_playable: Bool, volume: Volume }
 
 // Makes a voice, which is silent until it's set up. Its volume is 0.
 export fn Voice.new() -> Voice {
+  claim result.volume.is_neutral()
+
   Voice { instrument: Instrument(), is_playable: false, volume: Volume() }
 }
 
@@ -62,6 +64,8 @@ export fn Voice.set_up(edit self, sample_rate: Int, scale: [F64]) -> Tuning fail
       and @is_playable == result.notes.any(note => note is :in_tune(_))
   }
 
+  claim if succeeds { @volume.rests_at((old @volume).target_gain()) }
+  claim if (old @volume).is_neutral() { @volume.is_neutral() }
   claim if fails { identical(self, old self) }
   claim never allocates
   claim terminates
@@ -105,6 +109,8 @@ export fn Voice.set_up_registers(
       and @is_playable == result.notes.any(note => note is :in_tune(_))
   }
 
+  claim if succeeds { @volume.rests_at((old @volume).target_gain()) }
+  claim if (old @volume).is_neutral() { @volume.is_neutral() }
   claim if fails { identical(self, old self) }
   claim never allocates
   claim terminates
@@ -129,6 +135,16 @@ export fn Voice.set_up_registers(
 // audio callback, and a sounding note glides to it. Returns false for any other value, and changes
 // nothing.
 export fn Voice.set_volume(edit self, decibels: F64) -> Bool {
+  claim result == (-40.0 <= decibels <= 12.0)
+  claim result or identical(self, old self)
+
+  // The note goes on untouched, and setting 0 keeps a voice exactly at its first level.
+  claim identical(self, Voice { ..old self, volume: @volume })
+  claim if decibels == 0.0 and (old @volume).is_neutral() { @volume.is_neutral() }
+
+  claim never allocates
+  claim terminates
+
   @volume.aim(Decibels.of(decibels) else return false)
   true
 }
@@ -151,6 +167,12 @@ export fn Voice.render(edit self, controls: Controls, edit block: [F32]) {
     every sample in block { sample == 0.0 }
   }
 
+  // Left at 0, the volume changes no sample.
+  claim if start.is_neutral() { @volume.is_neutral() }
+  claim if start.is_neutral() and @is_playable {
+    every at, sample in block { sample == aimed.after(at).played().sample }
+  }
+
   claim never allocates
   claim terminates
 
@@ -166,6 +188,10 @@ export fn Voice.render(edit self, controls: Controls, edit block: [F32]) {
     invariant identical(@instrument, aimed.after(at))
     invariant identical(@volume, start.after(at, pace))
     invariant every done in 0..at { block[done] == heard(aimed, start, done) }
+    invariant if start.is_neutral() {
+      @volume.is_neutral()
+        and every done in 0..at { block[done] == aimed.after(done).played().sample }
+    }
 
     @volume.advance(pace)
     sample = amplified(@instrument.next_sample(), @volume.gain())

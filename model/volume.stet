@@ -107,6 +107,8 @@ fn rounded_off(size: F64, gain: Gain) -> F64 {
 
   bend = 1.0 / (F64(ceiling) - knee) - 1.0 / (gain * F64(ceiling) - knee)
   excess = size - knee
+
+  // There's 0.33 of room between the knee and the ceiling, and the excess is fitted into it.
   prove -1e-12 <= bend <= 3.1
   prove 0.0 <= excess <= 2.6
   prove excess <= (F64(ceiling) - knee) * (1.0 + bend * excess) + 1e-10

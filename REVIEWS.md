@@ -32,3 +32,38 @@ All of it ran on a release build, from C, with a pitch detector of the reviewer'
 - The performer with bad volumes, numbers that aren't finite, carriage returns, an empty script, a folder and a full disk.
 
 Nothing was judged by ear.
+
+## 2027-01-07, at 687c8b3
+A second review, of what the first didn't try. One more bug, in long microtonal scales. The bug and the gaps above still stand, since the code hasn't changed.
+
+### Bug: a cleanly fingered low note can go on sounding a twelfth too high
+All of these are at 48 kHz and half breath, and are set up with `reed_Voice_set_up`. Pitches are rounded to 0.01 Hz, and every note is reported in tune.
+
+Set up two octaves of 31 equal steps, which is the 63 pitches 146.83 × 2^(i/31). Hold note 0 for 0.8 s with a lip of 0. Let hole 48's cover slip to 0.9 for half a second, and then put it back to 1, and keep blowing.
+
+- **The right answer.** Note 0 again, which is 146.0 Hz at that lip. The leak itself may squeak, but NOTES.md says that "the note comes back in tune once the hole is sealed". Its rule 7 says that with a clean fingering, the key alone decides the register, "whatever I played before".
+- **What it did.** With every hole covered and the key up, it played 438 Hz at full level, and still did 5 minutes later. A new breath brought note 0 back. A slip of just 50 ms sets it off too. With a neutral lip, the wrong note lasts 2.5 s.
+- **In quarter tones.** With the 49 pitches 146.83 × 2^(i/24) and the slip at hole 37, it lasts 0.9 s at a neutral lip, and 4 s at a lip of 0.
+- **With no leak at all.** A clean slur down a wide leap does it too, though NOTES.md says that a slur between any two notes lands in tune. The script below plays 440 Hz in place of 146.83 for about 0.6 s, or for over 2 s with a lip of 0. From note 40, the same slur lands within 50 ms.
+
+      python3 -c "print('scale 48000', *('%.2f' % (146.83 * 2**(i/24)) for i in range(64)))" > slur.txt
+      printf 'hold 500 0.5 0.5 63\nhold 6000 0.5 0.5 0\n' >> slur.txt
+
+- **How widely.** It showed in scales of 17 to 36 steps to the octave that reach a twelfth or more above the note, and lasts longer the finer they are. In semitone and major scales of two or three octaves with no key, the squeak outlasts the leak by up to about half a second. In the ticket's D major, with its registers, the note came back promptly. The firmware is never told.
+
+### More gaps for the owner to decide
+- **A tight lip speaks a little under the stated breath.** NOTES.md says that there's only hiss up to about 0.09. In the ticket's D major, a breath sensor that rests at 0.085 holds a steady tone with a peak of 0.005 to 0.01, if the lip is 1.
+- **The performer overwrites its own script** if that's also named as the sound file, and exits with 0.
+
+### What was tried
+It ran on a release build, from C, with another pitch detector, at rates from 8 to 192 kHz. These found nothing else.
+- About 4,000 notes held for longer than setup listens, and again after a bend of the lip or a hard breath. All kept their tuning.
+- About 7,500 slurs in random scales, at slack, neutral and tight lips, measured for clicks. Also leaps of up to five octaves, and a search for the worst trill of the fingers and the key. Corners over 1.5 times the held notes' own came only at a breath of 0.2 or less, and the sharpest was 3 times.
+- A search for the loudest run of readings, on 65 scales. The highest peak was 0.53, and each died away in time while the other controls went on moving.
+- The swell, the lip's bend and the level against the partner on 770 notes, and 2,000 slow half holes and leaks in both registers. Also 6,000 leaks and 32,000 slurs down a twelfth in long, dense scales, and letting go of the key under 50 Hz at 192 kHz.
+- Soft notes at a volume of 12 with the lip at either end, which all gained 12 dB.
+- About 1,200 ordinary scales, and 40,000 high notes at common and odd rates, for notes lost without cause.
+- A `--freestanding` build linked with no C library, and callers with flush-to-zero or floating-point traps on, which all gave the same samples. Also valgrind, and the header from C++.
+- The performer with a piped script, a linked sound file, the same script twice over, and a sound file as its script.
+
+Nothing was judged by ear.

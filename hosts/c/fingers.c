@@ -24,8 +24,6 @@ static void check_fingers_in_a_rest(int note, double seconds) {
          20 * log10(peak() / loud));
 }
 
-static double random_between(double low, double high) { return low + random_share() * (high - low); }
-
 // A stretch of playing, in which the fingers stay between two notes and the breath under a limit.
 typedef struct {
   int low, high;

@@ -96,10 +96,105 @@ static void check_cases(void) {
   for (float lip = 0; lip <= 1; lip += 0.5) check_slur_from_the_top(lip);
 }
 
+// Half of these are at one end of the range or the other.
+static float random_reading(double low, double high) {
+  return random_below(2) ? random_between(low, high) : random_below(2) ? low : high;
+}
+
+// Draws from two notes to the most, with steps that are even, uneven or as close as holes can be.
+static void draw_scale(void) {
+  static Scale drawn = {.name = "random"};
+  scale = &drawn;
+  drawn.rate = random_below(2) ? 48000 : (int)(reed_min_sample_rate * pow(24, random_share()));
+  drawn.count = random_below(3) ? reed_max_notes - random_below(24) : 2 + random_below(40);
+  lower_count = random_below(3) ? 0 : (drawn.count + 1) / 2 + random_below(1 + drawn.count / 3);
+
+  // The upper notes have to start above the lower ones, so a keyed bore spans under a twelfth.
+  int vents = lower_count ? lower_count : drawn.count, manner = random_below(3);
+  double span = lower_count ? random_between(2, 2.9) : 2.5 * pow(10, random_share() * random_share());
+  pitches[0] = manner == 2 ? 600 / random_between(0.8, 1.5) : 50 * pow(12, random_share());
+  for (int note = 1; note < drawn.count; note++) {
+    double hz = is_upper(note) ? 3 * pitches[open_holes(note)]
+              : manner == 2    ? 1 / fmax(1 / pitches[note - 1] - 24.2e-6, 1e-4)
+                               : pitches[note - 1] * pow(span, random_between(1 - 0.7 * manner, 1) / vents);
+    pitches[note] = fmax(hz, 1.001 * pitches[note - 1]);
+  }
+}
+
+// Returns the first note from about this one's third or fifth harmonic, or else its register's top.
+static int note_near_overtone(int note) {
+  int top = lower_count && !is_upper(note) ? lower_count - 1 : scale->count - 1, other = note;
+  double hz = pitches[note] * (random_below(4) ? 3 : 5) * random_between(0.85, 1.15);
+  while (other < top && pitches[other] < hz) other++;
+  return other;
+}
+
+typedef enum { slip, slur, cross, other_register, flutter, mishap_count } Mishap;
+
+// Plays something that may leave the reed on an overtone of the note.
+static void play_mishap(Fresh fresh) {
+  reed_Controls controls = fresh.controls;
+  int other = note_near_overtone(fresh.note), hole = fmax(open_holes(other) - 1, 0);
+  double seconds = 0.03 + random_share() * recovery_time(fresh.note);
+  if (random_below(3) == 0) controls.breath = random_reading(0.2, 1), controls.lip = random_reading(0, 1);
+
+  switch (random_below(mishap_count)) {
+  case slip:
+    controls.covers.data[hole] = random_between(random_below(3) ? 0.8 : 0, 0.95);
+    break;
+  case slur:
+    controls.covers = fingering(other, 0).covers;
+    break;
+  case cross:
+    for (int i = 0; i < 3; i++) controls.covers.data[random_below(scale->count - 1)] = random_below(2);
+    break;
+  case other_register:
+    controls.key = !controls.key;
+    break;
+  // The fingering stays clean, and the breath alone starts the overtone.
+  default:
+    for (int half_cycle = 0; half_cycle < 120; half_cycle++) {
+      controls.breath = half_cycle % 2;
+      play(controls, 0.5 / (3 * fresh.hz));
+    }
+    return;
+  }
+  play(controls, seconds);
+}
+
+// Sensors that only just call each hole sealed or open still make a clean fingering.
+static reed_Controls barely_clean(reed_Controls controls) {
+  for (int hole = 0; hole < reed_max_holes; hole++) controls.covers.data[hole] = controls.covers.data[hole] ? 0.95 : 0.05;
+  controls.key = controls.key ? 0.95 : 0.05;
+  return controls;
+}
+
+// Whatever she played before, any note that's in reach comes back, at any lip and breath.
+static void check_random_scale(void) {
+  draw_scale();
+  check_report();
+  for (int trial = 0; trial < 24; trial++) {
+    // The lowest notes of each register have the most holes above them.
+    int note = (int)(scale->count * pow(random_share(), 4));
+    if (lower_count && trial % 4 == 0) note = (note + lower_count) % scale->count;
+    if (last_tuning.notes.data[note].kind != reed_Note_in_tune) continue;
+
+    // From about 8.5 kHz, a soft breath may not speak.
+    Fresh fresh = fresh_note(note, random_reading(pitches[note] < 8000 ? 0.2 : 0.5, 1), random_reading(0, 1));
+
+    if (random_below(2)) voice = at_rest;
+    for (int mishaps = 1 + random_below(2); mishaps > 0; mishaps--) play_mishap(fresh);
+    if (random_below(3) == 0) fresh.controls = barely_clean(fresh.controls);
+    check_comes_back(fresh);
+  }
+}
+
 int main(int argc, char **argv) {
   if (argc == 2 && !strcmp(argv[1], "cases")) check_cases();
-  else {
-    fputs("usage: recover cases\n", stderr);
+  else if (argc == 3 && !strcmp(argv[1], "scales") && atoi(argv[2]) > 0) {
+    for (int trial = atoi(argv[2]); trial > 0; trial--) check_random_scale();
+  } else {
+    fputs("usage: recover cases | scales TRIALS\n", stderr);
     return 2;
   }
 

@@ -35,6 +35,7 @@ static int lower_count;  // This is 0 for a scale with no registers.
 static bool is_key_held;
 static double pitches[reed_max_notes];
 static reed_Voice at_rest, voice;
+static reed_Tuning last_tuning;  // What setup said of `at_rest`.
 static int failures;
 
 // What was played last.
@@ -155,6 +156,8 @@ static inline double random_share(void) {
 
 static inline int random_below(int limit) { return (int)(random_share() * limit); }
 
+static inline double random_between(double low, double high) { return low + random_share() * (high - low); }
+
 // Once the breath stops, a note has this many seconds to fall by 60 dB.
 static inline double dying_time(void) { return 0.052 + 11 / pitches[0]; }
 
@@ -171,6 +174,7 @@ static inline int check_report(void) {
     ? reed_Voice_set_up_registers(&at_rest, scale->rate, notes, lower_count)
     : reed_Voice_set_up(&at_rest, scale->rate, notes);
   if (tuning.kind != reed_TuningOrProblem_ok) abort();
+  last_tuning = tuning.ok;
 
   int unreachable = 0;
   for (int note = 0; note < scale->count; note++) {

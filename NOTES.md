@@ -10,9 +10,9 @@
 4. When I stop blowing, the note dies away.
 5. The note swells as I blow harder, and bends as I half cover a hole.
 6. The sound never stalls: asking for a block can't crash, hang or use the heap.
-7. With a clean fingering of a reachable note, the key alone decides which register I get, whatever I played before.
+7. With a clean fingering of a reachable note, I soon get that note, whatever I played before. The key alone decides its register.
 8. However the key moves or misreads, it never clicks or blasts, and the note dies away as quickly as it would with no key.
-9. If I never set the volume, or only ever set it to 0, I get the very samples that I got before there was one.
+9. A volume that's only ever set to 0 gives the very samples of one that's never set.
 10. The volume never changes a note's pitch or register, or setup's report.
 
 ## Other rules
@@ -20,6 +20,8 @@
 - A breath that's NaN or infinite counts as no breath. For the lip, a hole or the key, such a reading keeps the last good one.
 - A hole is sealed from a cover of 0.95, and fully open up to 0.05.
 - A leak at a hole whose own note is up to an octave higher bends the note up toward that one, and leaves it at least half as loud. No leak blares, and the note comes back in tune once the hole is sealed.
+- A fingering is clean if the holes are fully open up to its note's, and sealed above that. Its note is then back within 100 ms plus 70 of its own cycles, with no new breath, in any scale, at any lip, and at any breath from 0.2 to 1 at which it speaks. Back means within 10 cents of what a new breath gives, and staying there.
+- If a squeak lasts about 30 ms plus 12 cycles under a clean fingering, the tone is dulled for a moment to bring the note back. Under any other fingering it's left alone.
 - The controls take about 15 ms to follow a jump in their readings. The size of a block doesn't affect the sound.
 - The lip bends the top hole's note and every upper note by about 35 cents each way, and other notes by less. Over about 2 kHz it bends by more, which is up to 75 cents at 4 kHz.
 - An unreachable lower note gets no hole, and the other notes keep their fingerings. Its own fingering sounds the nearest reachable note below, or the lowest if there's none below.

@@ -93,6 +93,7 @@ pub type Bore {
   // Only a bore with an upper note has a key, and no other spends any time on its register.
   pub readonly has_key: Bool = false,
   pub readonly register: Register,
+  lowest_length: F64 = min_length,
   lowest_node: F64 = min_length,
 } where 0 <= section_count <= max_holes
 
@@ -115,6 +116,7 @@ pub fn Bore.of(layout: Layout) -> Bore {
   bore.section_count = layout.count - 1
   bore.resting_damping = resting_loss / layout.vents[0].length
   bore.has_key = layout.vents[..layout.count].any(vent => vent.upper_length is not none)
+  bore.lowest_length = layout.vents[0].length
   bore.lowest_node = layout.vents[0].node()
   bore.register = Register(bore.lowest_node)
   for at in 1..layout.count {
@@ -175,6 +177,21 @@ fn Bore.node(self) -> F64 {
   }
 
   node
+}
+
+// Returns the sounding length of the note that the fingers and the key are aimed at. There's none
+// unless the fingering is clean, with the holes open up to that note's and sealed above it.
+pub fn Bore.fingered_length(self) -> F64? {
+  sections = @sections[..@section_count]
+  open = sections.find_where(section => not section.hole.is_open()) else sections.size
+  if not sections[open..].all(section => section.hole.is_sealed()) { return none }
+
+  is_upper = @register.key.target == 1.0
+  if open == 0 {
+    return if is_upper { @lowest_node } else { @lowest_length }
+  }
+
+  if is_upper { sections[open - 1].node } else { sections[open - 1].hole.length() }
 }
 
 pub inline fn Bore.fit_breath(edit self, breath: Level) {

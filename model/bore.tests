@@ -38,6 +38,31 @@ test "a half-covered hole sounds halfway between its two lengths" {
   expect sounding_length(bore_of([106.0, 100.0], [0.5]), 103.0).is_near(103.0, 0.2)
 }
 
+test "a clean fingering has its note's length, even if its sensors only just say so" {
+  (open, sealed) = each((F32(0.0), F32(1.0)), (0.05, 0.95))
+  lengths = [120.0, 107.5, 100.25]
+  for note, covers in [[sealed, sealed], [open, sealed], [open, open]] {
+    expect bore_of(lengths, covers).fingered_length() is some(length)
+      and length.is_near(lengths[note], 1e-9)
+  }
+}
+
+test "a leak, a half hole or a cross fingering has no fingered length" {
+  covers = each([F32(1.0), 0.94], [F32(0.06), 1.0], [F32(0.5), 0.0], [F32(1.0), 0.0])
+  expect bore_of([120.0, 107.5, 100.25], covers).fingered_length() is none
+}
+
+test "with the key down, the fingered length is the upper note's" {
+  var layout = Layout()
+  expect layout.add(Vent { note: 0, length: 120.0, upper_length: 41.0 })
+  expect layout.add(Vent { note: 1, length: 105.0, upper_length: 34.0 })
+  (cover, expected) = each((F32(1.0), 41.0), (0.0, 34.0))
+  var bore = Bore.of(layout)
+  bore.aim_fingers([cover; max_holes])
+  bore.aim_key(1.0)
+  expect bore.fingered_length() == expected
+}
+
 test "a vent is refused if it crowds the last one" {
   var layout = layout_of([100.0])
   expect not layout.add(Vent { note: 1, length: each(99.5, 100.0, 120.0) })

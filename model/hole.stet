@@ -9,6 +9,9 @@ import ./glide { Glide, Level, Pace }
 // is spoiled by the smallest leak, and sensors seldom reach the ends of their range.
 const sensor_margin = 0.05
 
+// A reading is an F32, so one that's right on the margin may miss it by a little.
+const reading_error = 1e-6
+
 // Even a sealed hole leaks this much, which keeps its air out of the slow subnormal numbers.
 const sealed_admittance = 1e-18
 
@@ -74,6 +77,13 @@ pub fn Hole.aim(edit self, cover: Level) {
 
   @finger.aim(((cover - sensor_margin) / (1.0 - 2.0 * sensor_margin)).clamp(0.0, 1.0))
 }
+
+// Whether the finger is heading right off the hole, or right onto it.
+pub fn Hole.is_open(self) -> Bool { @finger.target < reading_error }
+pub fn Hole.is_sealed(self) -> Bool { @finger.target > 1.0 - reading_error }
+
+// Returns the sounding length of the hole's own note.
+pub fn Hole.length(self) -> F64 { pi / @radians_per_step }
 
 pub inline fn Hole.move_finger(edit self, pace: Pace) {
   claim identical(@air, old @air)

@@ -4,6 +4,7 @@ import ./bore { Bore, Layout, NoteIndex, max_holes }
 import ./glide { Glide, Level, Pace, level_of }
 import ./output { Output }
 import ./valve { Embouchure, Valve }
+import ./voicing { Voicing }
 
 export const min_sample_rate = 8000
 export const max_sample_rate = 192_000
@@ -78,6 +79,7 @@ pub type Instrument {
   lip: Glide,
   turbulence: Turbulence,
   valve: Valve,
+  voicing: Voicing,
   bore: Bore,
   output: Output,
 }
@@ -91,6 +93,7 @@ pub fn Instrument.new() -> Instrument {
     lip: Glide(0.5),
     turbulence: Turbulence {},
     valve: Valve(),
+    voicing: Voicing(step_rate: 1.0),
     bore: Bore(),
     output: Output(radiation_hz: 1.0, sample_rate: 1.0, step_rate: 1.0),
   }
@@ -114,6 +117,7 @@ pub fn Instrument.of(layout: Layout, rate: SampleRate) -> Instrument {
     lip: Glide(0.5),
     turbulence: Turbulence {},
     valve: Valve(),
+    voicing: Voicing(step_rate(rate)),
     bore: Bore.of(layout),
     output: Output(radiation_hz: 1.5 * middle_hz, F64(rate), step_rate(rate)),
   }
@@ -151,6 +155,7 @@ pub fn Instrument.aim(edit self, controls: Controls) {
   if level_of(controls.lip) is some(lip) { @lip.aim(lip) }
   @bore.aim_fingers(controls.covers)
   @bore.aim_key(controls.key)
+  @voicing.aim(@bore.fingered_length())
 }
 
 pub fn Instrument.next_sample(edit self) -> F32 {
@@ -165,6 +170,7 @@ pub fn Instrument.next_sample(edit self) -> F32 {
   @bore.fit_breath(@breath.level)
   @bore.fit_lip(@lip.level)
   @bore.move_fingers(@pace)
+  @voicing.advance(@pace, F64(@steps_per_sample))
   if @bore.has_key {
     @bore.move_key(@pace, @breath.level, @lip.level)
     @output.fit_key(@bore.register.key.level)
@@ -174,7 +180,9 @@ pub fn Instrument.next_sample(edit self) -> F32 {
   embouchure = Embouchure(breath, @lip.level)
   for _ in 0..@steps_per_sample {
     mouth = breath + (hiss * breath + hiss_floor) * @turbulence.next()
-    from_reed = @valve.reflect(embouchure, mouth, @bore.receive())
+    arriving = @voicing.receive(@bore.receive())
+    from_reed = @valve.reflect(embouchure, mouth, arriving)
+    @voicing.feel(arriving + from_reed)
     @output.radiate(@bore.send(from_reed))
   }
 

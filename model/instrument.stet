@@ -79,7 +79,7 @@ pub type Instrument {
   lip: Glide,
   turbulence: Turbulence,
   valve: Valve,
-  voicing: Voicing,
+  pub readonly voicing: Voicing,
   bore: Bore,
   output: Output,
 }

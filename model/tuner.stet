@@ -445,13 +445,21 @@ fn listen(
   expected_hz: F64,
   rate: SampleRate,
 ) -> F64? {
+  instrument.aim(controls)
+  hz = measure(edit instrument, expected_hz, rate)
+
+  // A note that began with a squeak was still being brought back, so it's given longer to settle.
+  if instrument.voicing.has_stepped_in { measure(edit instrument, expected_hz, rate) } else { hz }
+}
+
+// Plays on, and returns the pitch once it has had time to settle.
+fn measure(edit instrument: Instrument, expected_hz: F64, rate: SampleRate) -> F64? {
   // The breath and the fingers need a fixed time to arrive, and the tone some cycles to settle.
   period = F64(rate) / expected_hz
   start = 0.06 * F64(rate) + 24.0 * period
   sample_count = try (start + 0.04 * F64(rate) + 12.0 * period).to_int()
 
   var meter = PitchMeter(period, start)
-  instrument.aim(controls)
   for _ in 0..sample_count { meter.hear(instrument.next_sample()) }
   F64(rate) / try meter.period()
 }

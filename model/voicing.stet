@@ -52,6 +52,7 @@ pub type Voicing {
   since_swing: F64 = 0.0,
   squeak_time: F64 = 0.0,
   holding_time: F64 = 0.0,
+  pub readonly has_stepped_in: Bool = false,
   grip: Glide = Glide(0.0),
   note: BandPass = BandPass {},
 }
@@ -71,7 +72,10 @@ pub fn Voicing.aim(edit self, length: F64?) {
 pub inline fn Voicing.advance(edit self, pace: Pace, steps: F64) {
   @since_swing += steps
   @squeak_time = if @since_swing < squeak_gap_cycles * @cycle { @squeak_time + steps } else { 0.0 }
-  if @squeak_time > @patience + patience_cycles * @cycle { @holding_time = holding_cycles * @cycle }
+  if @squeak_time > @patience + patience_cycles * @cycle {
+    @holding_time = holding_cycles * @cycle
+    @has_stepped_in = true
+  }
 
   if @holding_time <= 0.0 and @grip.level == 0.0 { return }
   @holding_time -= steps

@@ -79,6 +79,19 @@ static void check_level(int note, float breath, double expected) {
   EXPECT(fabs(20 * log10(heard / expected)) <= 1, "note %d peaks at %.3f at breath %.1f", note, heard, breath);
 }
 
+// Where every hole is as close as holes can be, even a new breath may start on an overtone. That
+// mustn't cost a note its place, and setup has to tune the pitch that it settles on.
+static void check_squeaky_start(void) {
+  static const Scale crowded = {.name = "squeaky start", .rate = 48000, .count = 48};
+  scale = &crowded, lower_count = 0;
+  for (int note = 0; note < crowded.count; note++) pitches[note] = 1 / (1 / 780.0 - 22.7e-6 * note);
+  check_report();
+  for (int note = 0; note < 8; note++) {
+    double cents = 1200 * log2(fresh_note(note, 0.5, 0.5).hz / pitches[note]);
+    EXPECT(fabs(cents) < 0.3, "note %d settles %.2f cents off", note, cents);
+  }
+}
+
 static void check_cases(void) {
   use_equal_steps(31, 63, 0);
   EXPECT(fabs(fresh_note(0, 0.5, 0).hz - 146.05) < 0.1, "a slack lip doesn't give 146.05 Hz");
@@ -94,6 +107,8 @@ static void check_cases(void) {
 
   use_equal_steps(24, 64, 0);
   for (float lip = 0; lip <= 1; lip += 0.5) check_slur_from_the_top(lip);
+
+  check_squeaky_start();
 }
 
 // Half of these are at one end of the range or the other.

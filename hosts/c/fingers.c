@@ -8,6 +8,9 @@ static const Scale wide_scales[] = {
   {"a leap of four octaves", 48000, 3, 55.00, {1, 48}},
 };
 
+// Its low notes squeak until the voicing steps in, so fingers and breath also move while it's at work.
+static const Scale microtonal = {"two octaves of 31 steps", 48000, 63, 146.83, {12.0 / 31}};
+
 // With no breath on it, a sensor may rest anywhere from 0 to 0.05.
 static float resting_reading(void) { return fmin(fmax(0.07 * random_share() - 0.01, 0), 0.05); }
 
@@ -262,15 +265,18 @@ static void check_scale(int passages) {
 
 int main(int argc, char **argv) {
   bool is_keyed = argc == 3 && !strcmp(argv[2], "keyed");
-  int passages = argc == 2 || is_keyed ? atoi(argv[1]) : 0;
+  bool is_microtonal = argc == 3 && !strcmp(argv[2], "microtonal");
+  int passages = argc == 2 || is_keyed || is_microtonal ? atoi(argv[1]) : 0;
   if (passages < 1) {
-    fputs("usage: fingers PASSAGES [keyed], to play that many for each scale and breath\n", stderr);
+    fputs("usage: fingers PASSAGES [keyed | microtonal], to play that many for each scale and breath\n", stderr);
     return 2;
   }
 
   if (is_keyed) {
     for (size_t i = 0; i < sizeof keyed_scales / sizeof *keyed_scales; i++)
       use_upper_register(&keyed_scales[i]), check_scale(passages);
+  } else if (is_microtonal) {
+    use_scale(&microtonal), check_scale(passages);
   } else {
     for (size_t i = 0; i < sizeof scales / sizeof *scales; i++) use_scale(&scales[i]), check_scale(passages);
     for (size_t i = 0; i < sizeof wide_scales / sizeof *wide_scales; i++)

@@ -76,6 +76,21 @@ test "a note isn't too close to one that has no hole" {
   expect notes[2] is :in_tune(_)
 }
 
+test "a note isn't too close to one that loses its hole while others get another try" {
+  (rate, scale) = each(
+    (44_100, [513.03, 519.43, 525.94, 529.60, 536.40]),
+    (48_000, [2283.67, 2404.20, 2537.75, 2652.98, 2815.91]),
+  )
+
+  notes = tuned(scale, rate)
+  expect notes[1] is :in_tune(_) or notes[2] is :in_tune(_)
+  expect notes.count(note => note is :in_tune(_)) >= 3
+}
+
+test "that scale's three notes with room are all reached by themselves" {
+  expect tuned([513.03, 525.94, 536.40], 44_100).all(note => note is :in_tune(_))
+}
+
 test "a note whose pitch sticks for a round is still brought into tune" {
   expect tuned([4905.7], 44_100)[0] is :in_tune(_)
 }

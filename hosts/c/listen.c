@@ -234,6 +234,45 @@ static void check_crowded_scales(int trials) {
   }
 }
 
+// The least that two notes' cycles have to differ by, in seconds. Their holes need 1.05 of the
+// model's steps between them, there and back, and it takes at least 88,200 steps a second.
+static double least_gap(int rate) { return 2 * 1.05 / (rate * ceil(88200.0 / rate)); }
+
+// A note may only be lost if it's too close to the nearest reached note below it. Within 3% of the
+// limit, it may go either way.
+static void check_lost_notes_are_crowded(reed_Tuning tuning) {
+  for (int note = 0, below = -1; note < scale->count; note++) {
+    reed_Note report = tuning.notes.data[note];
+    if (report.kind == reed_Note_in_tune) {
+      below = note;
+      continue;
+    }
+
+    double room = below < 0 ? INFINITY : (1 / pitches[below] - 1 / pitches[note]) / least_gap(scale->rate);
+    EXPECT(report.unreachable == reed_Reason_too_close && room < 1.03,
+           "%.2f Hz at %d is lost, with %.2f times the room that it needs", pitches[note], scale->rate, room);
+  }
+}
+
+// Draws scales in which most steps are so near the limit that tuning the other notes can tip them
+// either way, and the rest are well under it.
+static void check_scales_at_the_limit(int trials) {
+  static Scale drawn = {.name = "at the limit"};
+  scale = &drawn;
+  for (int trial = 0; trial < trials; trial++) {
+    drawn.rate = trial % 3 == 0 ? 44100 : trial % 3 == 1 ? 48000 : (int)(16000 * pow(12, random_share()));
+    drawn.count = 10 + random_below(15);
+    pitches[0] = random_between(400, 1000);
+    for (int note = 1; note < drawn.count; note++) {
+      double share = random_below(3) ? random_between(1, 1.005) : random_between(0.3, 1);
+      pitches[note] = 1 / (1 / pitches[note - 1] - share * least_gap(drawn.rate));
+    }
+
+    check_report();
+    check_lost_notes_are_crowded(last_tuning);
+  }
+}
+
 // A high note is drawn to a pitch whose cycle is a whole number of the model's steps, of which there
 // are two in a sample at these rates. The pitches around each such one have to be reached too.
 static void check_sticky_pitches(int rate) {
@@ -298,8 +337,9 @@ int main(int argc, char **argv) {
   else if (argc == 2 && !strcmp(argv[1], "keyed")) check_rules_with_a_key();
   else if (argc == 2 && !strcmp(argv[1], "limits")) check_limits();
   else if (argc == 3 && !strcmp(argv[1], "reach") && atoi(argv[2]) > 0) check_reach(atoi(argv[2]));
+  else if (argc == 3 && !strcmp(argv[1], "crowded") && atoi(argv[2]) > 0) check_scales_at_the_limit(atoi(argv[2]));
   else {
-    fputs("usage: listen rules | keyed | limits | reach TRIALS\n", stderr);
+    fputs("usage: listen rules | keyed | limits | reach TRIALS | crowded TRIALS\n", stderr);
     return 2;
   }
 

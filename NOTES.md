@@ -14,6 +14,7 @@
 8. However the key moves or misreads, it never clicks or blasts, and the note dies away as quickly as it would with no key.
 9. A volume that's only ever set to 0 gives the very samples of one that's never set.
 10. The volume never changes a note's pitch or register, or setup's report.
+11. A crowded scale loses no note that it has room for.
 
 ## Other rules
 - A reading below 0 or above 1 counts as 0 or 1. So a breath sensor that's stuck high plays as loudly as the hardest breath.
@@ -26,7 +27,7 @@
 - The lip bends the top hole's note and every upper note by about 35 cents each way, and other notes by less. Over about 2 kHz it bends by more, which is up to 75 cents at 4 kHz.
 - An unreachable lower note gets no hole, and the other notes keep their fingerings. Its own fingering sounds the nearest reachable note below, or the lowest if there's none below.
 - A note is too low under 12 to 25 Hz, depending on the sample rate. It's too high over a quarter of the sample rate, or over about 10 kHz at 48 kHz.
-- Of two notes that are too close, the upper one is given up, unless the lower one is out of reach itself. At 48 kHz they have to be about 17 cents apart at 440 Hz, and twice that for each octave higher. Right at that limit, the rest of the scale can tip it either way.
+- A note is only called too close if it's too close to the nearest reached note below it. At 48 kHz the two have to be about 17 cents apart at 440 Hz, and twice that for each octave higher. Right at that limit, the rest of the scale can tip it either way.
 - A voice is silent until it's set up, and if none of its notes can be reached.
 - A setup that's accepted cuts off any note that's sounding.
 - Low notes are quieter than high ones, and more so in a wide scale.

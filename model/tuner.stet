@@ -214,18 +214,7 @@ pub fn tune(
   }
 
   tuner.build(edit instrument, first: 0)
-
-  // A note can be crowded out by one that's later given up itself. It then gets another try, and so
-  // do the crowded notes above it, whose neighbors may change in turn.
-  for note in 1..lower_count {
-    if not tuner.has_been_left_room(note) { continue }
-    for above in note..lower_count {
-      if tuner.notes[above] is :unreachable(:too_close) { tuner.notes[above] = :not_in_scale }
-    }
-
-    tuner.build(edit instrument, first: 0)
-  }
-
+  tuner.retry_crowded(edit instrument)
   if lower_count < scale.size {
     tuner.scale = scale
     tuner.build(edit instrument, first: lower_count)
@@ -256,6 +245,69 @@ fn Tuner.build(edit self, edit instrument: Instrument, first: NoteCount) {
       return
     }
   }
+}
+
+// A note can be crowded out by one that's later given up itself. It then gets another try, and so
+// do the crowded notes above it, whose neighbors may change in turn.
+fn Tuner.retry_crowded(edit self, edit instrument: Instrument) {
+  proved require @is_honest_about(instrument)
+  claim @is_honest_about(instrument)
+
+  var was_reached = [false; max_notes], note = 0
+  while note < @lower_count {
+    invariant @is_honest_about(instrument)
+    decreases work_left(was_reached, note, max_notes)
+
+    if note > 0 and @has_been_left_room(note) {
+      for above in note..@lower_count {
+        if @notes[above] is :unreachable(:too_close) { @notes[above] = :not_in_scale }
+      }
+
+      @build(edit instrument, first: 0)
+    }
+
+    // Tuning again can tip a lower note over the limit, and so leave room for the ones above that.
+    spec before = was_reached
+    spec note_before = note
+    for below in 0..note {
+      if was_reached[below] and @notes[below] is :unreachable(_) {
+        note = below
+        break
+      }
+    }
+
+    was_reached[note] = @notes[note] is not :unreachable(_)
+    proof lowers_work(before, note_before, was_reached, note, max_notes)
+    note += 1
+  }
+}
+
+// Reads the first `count` notes as the digits of a number, with the lowest note first. A digit is 2
+// from note `next` on, and before that it's 1 if the note was reached, and 0 if it wasn't.
+spec fn work_left(was_reached: [Bool; max_notes], next: Int, count: Int) -> Int {
+  if not (0 < count <= max_notes) { return 0 }
+  digit = if count > next { 2 } else if was_reached[count - 1] { 1 } else { 0 }
+  3 * work_left(was_reached, next, count - 1) + digit
+}
+
+// Moving on past a note, or going back to one that's lost, lowers its digit and keeps those before.
+proof fn lowers_work(
+  before: [Bool; max_notes],
+  next: Int,
+  after: [Bool; max_notes],
+  note: NoteIndex,
+  count: NoteCount,
+) {
+  require note == next or (note < next and before[note] and not after[note])
+  require every below in 0..note { after[below] == before[below] }
+  claim 0 <= work_left(after, note + 1, count)
+  claim if count <= note {
+    work_left(after, note + 1, count) == work_left(before, next, count)
+  } else {
+    work_left(after, note + 1, count) < work_left(before, next, count)
+  }
+
+  if count > 0 { lowers_work(before, next, after, note, count - 1) }
 }
 
 // The note was too close, but the one before it is gone, and none that's left is in its way.

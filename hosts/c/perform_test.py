@@ -14,6 +14,7 @@ import wave
 phrase = "scale 48000 440\nhold 100 0.5 0.5 0\n"
 two_notes = "scale 48000 220 246.94\n"
 held = "hold 500 0.5 0.5 0\n"
+same_file = "the sound file is the script itself, and would overwrite it"
 
 demo_hashes = {
     "phrases/blues.txt": "ec81993fd44c84a47517b8ea80b1e72f4ecf3cf50a648f0946b29a6a3048076a",
@@ -179,6 +180,22 @@ class Perform(unittest.TestCase):
             self.assertEqual(run_on(source, sound).returncode, 0)
             self.assertEqual(run_on(sound, source).returncode, 2)
             self.assertEqual(source.read_bytes(), phrase.encode())
+
+    def test_the_script_is_refused_as_its_own_sound_file(self):
+        with tempfile.TemporaryDirectory() as folder:
+            source = pathlib.Path(folder, "in.txt")
+            source.write_text(phrase)
+            run = run_on(source, source)
+            self.assertEqual(source.read_bytes(), phrase.encode())
+            self.assertEqual((run.returncode, run.stderr), (2, f"{source}: {same_file}\n"))
+
+    def test_a_misspelled_command_is_told_all_three_and_writes_no_sound_file(self):
+        with tempfile.TemporaryDirectory() as folder:
+            source, sound = pathlib.Path(folder, "in.txt"), pathlib.Path(folder, "out.wav")
+            source.write_text("scale 48000 220\nvolum 3\n")
+            run = run_on(source, sound)
+            self.assertEqual((run.returncode, run.stderr), (2, "line 2: expected hold, ramp or volume\n"))
+            self.assertFalse(sound.exists())
 
 
 if __name__ == "__main__":

@@ -1,6 +1,7 @@
 """Runs the performer, whose path is in PERFORM, and measures the sound files that it writes."""
 
 import hashlib
+import itertools
 import math
 import os
 import pathlib
@@ -22,20 +23,21 @@ demo_hashes = {
 }
 
 
-def run_on(source, sound):
-    return subprocess.run([os.environ["PERFORM"], source, sound], capture_output=True, text=True)
+def run_on(source, sound, stdin=None):
+    return subprocess.run([os.environ["PERFORM"], source, sound], stdin=stdin, capture_output=True, text=True)
 
 
 def perform(script):
     """Returns the finished process, and the sample rate and samples if there's a sound.
 
-    Whatever the script, a run that fails has to leave the earlier recording as it was.
+    Whatever the script, it has to be left as it was, and so has the earlier recording if the run fails.
     """
     with tempfile.TemporaryDirectory() as folder:
         source, sound = pathlib.Path(folder, "in.txt"), pathlib.Path(folder, "out.wav")
         source.write_text(script)
         sound.write_bytes(b"earlier")
         run = run_on(source, sound)
+        assert source.read_bytes() == script.encode(), f"{script!r} is changed"
         if run.returncode == 2:
             assert sound.read_bytes() == b"earlier", f"{script!r} destroys the earlier recording"
             return run, None, None
@@ -188,6 +190,34 @@ class Perform(unittest.TestCase):
             run = run_on(source, source)
             self.assertEqual(source.read_bytes(), phrase.encode())
             self.assertEqual((run.returncode, run.stderr), (2, f"{source}: {same_file}\n"))
+
+    def test_no_two_names_for_the_script_let_it_be_changed(self):
+        with tempfile.TemporaryDirectory() as folder:
+            source = pathlib.Path(folder, "in.txt")
+            source.write_text(phrase)
+            os.link(source, f"{folder}/hard.wav")
+            os.symlink("in.txt", f"{folder}/soft.wav")
+            os.symlink("soft.wav", f"{folder}/softer.wav")
+            os.symlink(".", f"{folder}/here")
+            names = [f"{folder}/{name}" for name in ["in.txt", "hard.wav", "soft.wav", "softer.wav"]]
+            names += [f"{folder}/./in.txt", f"{folder}/here/in.txt", os.path.relpath(source), "/dev/stdin"]
+
+            for script, sound in itertools.product(names, repeat=2):
+                source.write_text(phrase)
+                with self.subTest(script=script, sound=sound), source.open() as stdin:
+                    run = run_on(script, sound, stdin)
+                    self.assertEqual(source.read_bytes(), phrase.encode())
+                    self.assertEqual((run.returncode, run.stderr), (2, f"{sound}: {same_file}\n"))
+
+    def test_another_file_is_replaced_even_if_it_is_a_copy_of_the_script_or_a_link(self):
+        with tempfile.TemporaryDirectory() as folder:
+            source, copy = pathlib.Path(folder, "in.txt"), pathlib.Path(folder, "copy.txt")
+            source.write_text(phrase)
+            os.symlink(copy, f"{folder}/soft.wav")
+            for sound in [copy, f"{folder}/soft.wav"]:
+                copy.write_text(phrase)
+                self.assertEqual(run_on(source, sound).returncode, 0)
+                self.assertEqual((source.read_text(), copy.read_bytes()[:4]), (phrase, b"RIFF"))
 
     def test_a_misspelled_command_is_told_all_three_and_writes_no_sound_file(self):
         with tempfile.TemporaryDirectory() as folder:

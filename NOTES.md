@@ -15,6 +15,7 @@
 9. A volume that's only ever set to 0 gives the very samples of one that's never set.
 10. The volume never changes a note's pitch or register, or setup's report.
 11. A crowded scale loses no note that it has room for.
+12. The performer never changes my script.
 
 ## Other rules
 - A reading below 0 or above 1 counts as 0 or 1. So a breath sensor that's stuck high plays as loudly as the hardest breath.

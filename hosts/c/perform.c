@@ -14,6 +14,7 @@
 #include <stdio.h>
 #include <stdlib.h>
 #include <string.h>
+#include <sys/stat.h>
 
 enum { block_size = 32, header_size = 44 };
 
@@ -160,6 +161,13 @@ static void save(FILE *samples, const char *path) {
   if (ferror(wav) || fclose(wav)) file_failed(path);
 }
 
+// One file can have many names and links, so this goes by what the path leads to.
+static bool is_same_file(FILE *file, const char *path) {
+  struct stat opened, named;
+  if (fstat(fileno(file), &opened)) file_failed("script");
+  return !stat(path, &named) && opened.st_dev == named.st_dev && opened.st_ino == named.st_ino;
+}
+
 int main(int argc, char **argv) {
   if (argc != 3) {
     fputs("usage: perform SCRIPT OUTPUT.wav\n", stderr);
@@ -168,6 +176,10 @@ int main(int argc, char **argv) {
 
   FILE *script = fopen(argv[1], "r");
   if (!script) file_failed(argv[1]);
+  if (is_same_file(script, argv[2])) {
+    fprintf(stderr, "%s: the sound file is the script itself, and would overwrite it\n", argv[2]);
+    return 2;
+  }
 
   // The output isn't touched until the whole script has been played.
   FILE *samples = tmpfile();

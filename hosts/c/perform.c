@@ -201,7 +201,7 @@ int main(int argc, char **argv) {
     else if (!strcmp(command, "hold")) perform(samples, &pose, false);
     else if (!strcmp(command, "ramp")) perform(samples, &pose, true);
     else if (!strcmp(command, "volume")) set_volume();
-    else refuse("expected hold or ramp");
+    else refuse("expected hold, ramp or volume");
   }
 
   free(line);

@@ -158,9 +158,9 @@ class Perform(unittest.TestCase):
             ("registers 48000 2.5 200 225 600 675", "line 1: expected a count of lower notes"),
             ("registers 48000", "line 1: expected a count of lower notes"),
             ("registers 48000 1", "line 1: the scale has no notes"),
-            ("scale 48000 440\nregisters 48000 1 440", "line 2: expected hold or ramp"),
+            ("scale 48000 440\nregisters 48000 1 440", "line 2: expected hold, ramp or volume"),
             ("scale 48000 440\nhold 1 1 1 1 1 1", "line 2: too many numbers"),
-            ("scale 48000 440\nblow 1", "line 2: expected hold or ramp"),
+            ("scale 48000 440\nblow 1", "line 2: expected hold, ramp or volume"),
             ("scale 48000 440\nhold 1 loud 1 1", "line 2: expected a number"),
             ("scale 48000 440\nhold 1 1", "line 2: expected MS BREATH LIP FINGERS"),
             ("scale 48000 440\nhold 1e12 1 1 1", "line 2: that length won't fit"),

@@ -31,9 +31,46 @@ static void check_quiet_change_to_d_major(void) {
   EXPECT(fabs(peak() - 0.002) < 0.0001, "note 5 peaks at %.4f", peak());
 }
 
+// She may turn the knob or not, and it may misread. Returns the volume that she then has.
+static double fiddle_with_knob(double decibels) {
+  for (int turns = random_below(3); turns > 0; turns--) {
+    if (random_below(4)) turn_knob(decibels = random_between(-40, 12));
+    else turn_knob(random_below(2) ? NAN : 13);
+    play_live(fingering(0, 0.2), 0.1 * random_share());
+  }
+  return decibels;
+}
+
+// However often she changes scale, and whenever she turns the knob, each sample of the new scale is
+// at her latest volume. A soft breath is never rounded off, so a new voice's samples show the gain.
+static void check_random_changes(void) {
+  static Scale drawn = {.name = "random", .rate = 48000, .count = 2, .semitones = {19}};
+  static float at_zero[9600];
+  double decibels = -40;
+  turn_knob(decibels);
+  for (int change = 0; change < 100; change++) {
+    drawn.lowest_hz = random_between(150, 900);
+    use_keyed_scale(&drawn, 1 + random_below(2));
+    reed_Controls controls = fingering(random_below(2), 0.2);
+    reed_Voice_render(&at_rest, &controls, (reed_MutableF32Slice){at_zero, 9600});
+
+    decibels = fiddle_with_knob(decibels);
+    if (!prepare_scale((reed_F64Slice){pitches, 2}, lower_count)) abort();
+    decibels = fiddle_with_knob(decibels);
+    switch_scale();
+
+    play_live(controls, 0.1);
+    double gain = pow(10, decibels / 20);
+    int strays = 0;
+    for (int i = 0; i < sound_size; i++) strays += !(fabs(sound[i] - gain * at_zero[i]) <= 1e-6 * fabs(sound[i]));
+    EXPECT(strays == 0 && peak() > 0, "change %d loses her volume of %.1f", change, decibels);
+  }
+}
+
 int main(void) {
   start_firmware();
   check_quiet_change_to_d_major();
+  check_random_changes();
   printf("change of scale: %d failures\n", failures);
   return failures > 0;
 }

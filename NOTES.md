@@ -50,6 +50,7 @@
 - Turned down, everything is quieter by that many decibels. Turned up, everything is louder, and a note at a breath of 0.2 gains that many. Both hold to 0.1 dB in either register, and those notes keep their tone.
 - Turned up, any part of a wave that would pass 0.42 is rounded off, so that no sample passes 0.75 and a harder breath is still louder.
 - A sounding note moves smoothly to a new volume within 100 ms. Setting the same volume again changes nothing.
+- Each voice has its own. Firmware that changes scale with a second voice has to pass it on, and README.md's way of doing that does.
 - It outlasts any setup. After an accepted one it applies from the first sample, and so does one that's set between that setup and its first sample.
 
 ### Limits

@@ -1,7 +1,7 @@
 # Notes
 
 ## Open questions
-- The ticket doesn't say how much a loud note gains when the volume is up. A full 12 dB would take the hardest breath to about 2, far over the ceiling of 0.75 that guards against a blast. So the ceiling stays, and loud peaks are rounded off under it, which makes those notes brighter and their swell smaller. The alternative is a ceiling that rises with the volume.
+None.
 
 ## Rules that must always hold
 1. However wild the sensor readings, I never get a blast in my headphones.
@@ -48,7 +48,7 @@
 ### The volume
 - It's any number of decibels from -40 to 12, and a new voice is at 0. Anything else is refused, and leaves the voice unchanged.
 - Turned down, everything is quieter by that many decibels. Turned up, everything is louder, and a note at a breath of 0.2 gains that many. Both hold to 0.1 dB in either register, and those notes keep their tone.
-- Turned up, any part of a wave that would pass 0.42 is rounded off, so that no sample passes 0.75 and a harder breath is still louder.
+- The ceiling is 0.75 at every volume. Turned up, any part of a wave that would pass 0.42 is rounded off under it. That shrinks a loud note's swell, but a harder breath is still louder.
 - A sounding note moves smoothly to a new volume within 100 ms. Setting the same volume again changes nothing.
 - Each voice has its own. Firmware that changes scale with a second voice has to pass it on, and README.md's way of doing that does.
 - It outlasts any setup. After an accepted one it applies from the first sample, and so does one that's set between that setup and its first sample.

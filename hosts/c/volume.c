@@ -212,12 +212,43 @@ static void check_random_scale(void) {
     if (tuning.notes.data[note].kind == reed_Note_in_tune) check_held_note(note);
 }
 
+// Returns how strong one frequency is in the sound, through a Hann window.
+static double strength(double hz) {
+  double real = 0, imaginary = 0;
+  for (int i = 0; i < sound_size; i++) {
+    double sample = sound[i] * (1 - cos(2 * M_PI * i / sound_size)), angle = 2 * M_PI * hz * i / scale->rate;
+    real += sample * cos(angle), imaginary += sample * sin(angle);
+  }
+  return hypot(real, imaginary);
+}
+
+// Rounding a peak off makes harmonics that the sample rate can't carry, which fold back as stray
+// tones. README.md says how far under the note the strongest one below 16 kHz is.
+static void check_stray_tones(int rate, double expected) {
+  static Scale major;
+  major = keyed_scales[1].scale, major.rate = rate;
+  use_keyed_scale(&major, keyed_scales[1].lower_count);
+  hold_both(21, 1, 12);
+  double hz = pitches[21] * exp2(cents_above(pitches[21]) / 1200), strongest = 0;
+  for (int harmonic = rate / 2 / hz + 1; harmonic < 100; harmonic++) {
+    double folded = fabs(remainder(harmonic * hz, rate));
+    if (folded < 16000 && fabs(remainder(folded, hz)) > 30) strongest = fmax(strongest, strength(folded));
+  }
+
+  double under = decibels_of(strength(hz) / strongest);
+  EXPECT(fabs(under - expected) < 1, "a stray tone is %.1f dB under note 21 at %d", under, rate);
+}
+
 static void check_cases(void) {
   use_keyed_scale(&keyed_scales[1].scale, keyed_scales[1].lower_count);
   check_levels();
   check_refusals();
   check_through_setup(-40, 0.5);
   check_through_setup(12, 0.2);
+  check_stray_tones(8000, 25);
+  check_stray_tones(16000, 25);
+  check_stray_tones(22050, 35);
+  check_stray_tones(48000, 55);
 }
 
 int main(int argc, char **argv) {

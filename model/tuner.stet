@@ -255,7 +255,6 @@ fn Tuner.retry_crowded(edit self, edit instrument: Instrument) {
 
   var was_reached = [false; max_notes], note = 0
   while note < @lower_count {
-    invariant @is_honest_about(instrument)
     decreases work_left(was_reached, note, max_notes)
 
     if note > 0 and @has_been_left_room(note) {

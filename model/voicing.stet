@@ -30,11 +30,11 @@ const holding_cycles = 12.0
 const depth = 0.5
 
 // Two poles of a filter that passes one pitch, neither weakened nor delayed.
-type BandPass { tangent: F64 = 0.0, scale: F64 = 1.0, band: F64 = 0.0, low: F64 = 0.0 }
+type BandPass { tangent: F64, scale: F64, band: F64 = 0.0, low: F64 = 0.0 }
 
-fn BandPass.tune(edit self, cycle: F64) {
-  @tangent = (pi / cycle).tan()
-  @scale = 1.0 / (1.0 + @tangent * (@tangent + 1.0))
+fn BandPass.new(cycle: F64) -> BandPass {
+  tangent = (pi / cycle).tan()
+  BandPass { tangent, scale: 1.0 / (1.0 + tangent * (tangent + 1.0)) }
 }
 
 inline fn BandPass.filter(edit self, input: F64) -> F64 {
@@ -53,8 +53,8 @@ pub type Voicing {
   squeak_time: F64 = 0.0,
   holding_time: F64 = 0.0,
   pub readonly has_stepped_in: Bool = false,
-  grip: Glide = Glide(0.0),
-  note: BandPass = BandPass {},
+  grip: Glide = Glide(0.0),  // How far the damping has faded in.
+  note: BandPass = BandPass { tangent: 0.0, scale: 1.0 },
 }
 
 pub fn Voicing.new(step_rate: F64) -> Voicing { Voicing { patience: patience_seconds * step_rate } }
@@ -64,8 +64,8 @@ pub fn Voicing.aim(edit self, length: F64?) {
   cycle = 2.0 * (length else 0.0)
   if cycle == @cycle { return }
   @cycle = cycle
+  @squeak_time = 0.0
   @holding_time = 0.0
-  if length is not none { @note.tune(cycle) }
 }
 
 // Moves on by one sample, which is this many steps.
@@ -73,6 +73,8 @@ pub inline fn Voicing.advance(edit self, pace: Pace, steps: F64) {
   @since_swing += steps
   @squeak_time = if @since_swing < squeak_gap_cycles * @cycle { @squeak_time + steps } else { 0.0 }
   if @squeak_time > @patience + patience_cycles * @cycle {
+    // Changing the filter with her fingers would click. By now, any earlier grip has faded.
+    if @holding_time <= 0.0 { @note = BandPass(@cycle) }
     @holding_time = holding_cycles * @cycle
     @has_stepped_in = true
   }

@@ -73,6 +73,32 @@ static void check_slur_from_the_top(float lip) {
   check_stays(bottom);
 }
 
+// She may leap to another note at any moment while a squeak is being damped. That mustn't click, or
+// alter the next quarter of a millisecond by 1%.
+static void check_leaving_a_squeak(int hole, int note) {
+  static reed_Voice recovering;
+  Fresh from = fresh_note(0, 0.5, 0), to = fresh_note(note, 0.5, 0);
+  reed_Controls slipped = from.controls;
+  slipped.covers.data[hole] = 0.9;
+  voice = at_rest;
+  play(slipped, 0.5);
+  for (int ms = 0; ms < 400; ms += 10) {
+    play(from.controls, 0.01);
+    recovering = voice;
+    float expected[12];
+    reed_Voice_render(&voice, &from.controls, (reed_MutableF32Slice){expected, 12});
+
+    voice = recovering;
+    play(to.controls, recovery_time(note));
+    double jolt = 0, corner = sharpness() / fmax(from.corner, to.corner), bump = peak() / fmax(from.peak, to.peak);
+    for (int i = 0; i < 12; i++) jolt = fmax(jolt, fabs(sound[i] - expected[i]) / fmax(from.peak, to.peak));
+    EXPECT(jolt < 0.01 && corner < 1.5 && bump < 1.3, "a leap to %d clicks after %d ms: %.3f, %.2f, %.2f", note, ms, jolt,
+           corner, bump);
+    check_stays(to);
+    voice = recovering;
+  }
+}
+
 // Duller walls would stop some squeaks too, but a held note has to keep its level.
 static void check_level(int note, float breath, double expected) {
   double heard = fresh_note(note, breath, 0.5).peak;
@@ -99,11 +125,14 @@ static void check_cases(void) {
   check_level(0, 1, 0.354);
   check_level(62, 0.5, 0.229);
   check_slips(48);
+  check_leaving_a_squeak(48, 12);
+  check_leaving_a_squeak(48, 62);
 
   use_equal_steps(24, 49, 0);
   check_slips(37);
   use_equal_steps(24, 64, 38);
   check_slips(36);
+  check_leaving_a_squeak(36, 63);
 
   use_equal_steps(24, 64, 0);
   for (float lip = 0; lip <= 1; lip += 0.5) check_slur_from_the_top(lip);

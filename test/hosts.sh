@@ -18,6 +18,7 @@ reach=$!
 dist/fingers 24 &
 fingers=$!
 dist/listen rules || status=1
+dist/listen cases || status=1
 wait $limits || status=1
 wait $reach || status=1
 wait $fingers || status=1

@@ -16,6 +16,7 @@ $out/key playing 15 &
 playing=$!
 $out/key scales 12 &
 scales=$!
+$out/key cases || status=1
 $out/listen keyed || status=1
 wait $fingers || status=1
 wait $playing || status=1

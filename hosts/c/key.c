@@ -78,6 +78,25 @@ static void check_poor_sensor(void) {
   }
 }
 
+// The key goes down at about 0.6 and up at about 0.4, and between those stays as it was.
+static void check_edges_of_the_key(void) {
+  static const Scale six_notes = {.name = "six notes", .rate = 48000, .count = 6};
+  static const float readings[] = {0.59, 0.61, 0.41, 0.39};
+  static const double hz[] = {225, 675, 675, 225};
+  scale = &six_notes, lower_count = 3;
+  memcpy(pitches, (double[]){200, 225, 250, 600, 675, 760}, 6 * sizeof *pitches);
+  EXPECT(check_report() == 0, "some notes are out of reach");
+
+  reed_Controls controls = fingering(1, 0.5);
+  voice = at_rest;
+  for (int i = 0; i < 4; i++) {
+    controls.key = readings[i];
+    play(controls, 0.5);
+    play(controls, 0.1);
+    EXPECT(fabs(cents_above(hz[i])) <= 2, "a key of %.2f doesn't sound %.0f Hz", readings[i], hz[i]);
+  }
+}
+
 static void check_missing_holes(int note) {
   static float expected[4800];
   reed_Controls controls = fingering(note, 0.5);
@@ -322,8 +341,10 @@ int main(int argc, char **argv) {
     check_high_notes(44100);
     check_high_notes(48000);
     for (int trial = 0; trial < 5 * trials; trial++) check_random_scale();
+  } else if (argc == 2 && !strcmp(argv[1], "cases")) {
+    check_edges_of_the_key();
   } else {
-    fputs("usage: key playing TRIALS | scales TRIALS\n", stderr);
+    fputs("usage: key cases | playing TRIALS | scales TRIALS\n", stderr);
     return 2;
   }
 

@@ -141,6 +141,53 @@ static void check_wild_readings(void) {
   EXPECT(fabs(cents_above(pitches[0])) <= 2, "the voice doesn't recover");
 }
 
+// Returns how loud a note is once it has been held from rest for 4 s.
+static double settled_peak(int note, float breath, float lip) {
+  reed_Controls controls = fingering(note, breath);
+  controls.lip = lip;
+  voice = at_rest;
+  play(controls, 3.8);
+  play(controls, 0.2);
+  return peak();
+}
+
+// A breath of 0.08 only hisses, however long it lasts, and one of 0.2 speaks.
+static void check_faint_breath(void) {
+  use_keyed_scale(&keyed_scales[1].scale, keyed_scales[1].lower_count);
+  for (int note = 0; note < scale->count; note++) {
+    for (float lip = 0; lip <= 1; lip += 0.5) {
+      double faint = settled_peak(note, 0.08, lip), soft = settled_peak(note, 0.2, lip);
+      EXPECT(faint < 0.0002 && soft > 0.05, "note %d peaks at %.5f and %.3f at lip %.1f", note, faint, soft, lip);
+    }
+  }
+}
+
+static void check_lip_bend(int note, float lip, double expected) {
+  reed_Controls controls = fingering(note, 0.5);
+  voice = at_rest;
+  hold(controls, pitches[note]);
+  double neutral = cents_above(pitches[note]);
+  controls.lip = lip;
+  hold(controls, pitches[note]);
+  double bend = cents_above(pitches[note]) - neutral;
+  EXPECT(fabs(bend - expected) <= 1, "a lip of %.0f bends note %d by %.1f cents", lip, note, bend);
+}
+
+// The lip only stretches the bore above the top hole, which is little of a wide scale's lowest note.
+static void check_lip_in_a_wide_scale(void) {
+  static const Scale wide = {"42 semitones", 48000, 42, 146.83, {1}};
+  use_scale(&wide);
+  check_lip_bend(0, 0, -4);
+  check_lip_bend(0, 1, 3);
+  check_lip_bend(41, 0, -45);
+  check_lip_bend(41, 1, 43);
+}
+
+static void check_cases(void) {
+  check_faint_breath();
+  check_lip_in_a_wide_scale();
+}
+
 static void check_random_scales(void) {
   static Scale drawn = {.name = "random"};
   scale = &drawn;
@@ -334,12 +381,13 @@ static void check_reach(int trials) {
 
 int main(int argc, char **argv) {
   if (argc == 2 && !strcmp(argv[1], "rules")) check_rules();
+  else if (argc == 2 && !strcmp(argv[1], "cases")) check_cases();
   else if (argc == 2 && !strcmp(argv[1], "keyed")) check_rules_with_a_key();
   else if (argc == 2 && !strcmp(argv[1], "limits")) check_limits();
   else if (argc == 3 && !strcmp(argv[1], "reach") && atoi(argv[2]) > 0) check_reach(atoi(argv[2]));
   else if (argc == 3 && !strcmp(argv[1], "crowded") && atoi(argv[2]) > 0) check_scales_at_the_limit(atoi(argv[2]));
   else {
-    fputs("usage: listen rules | keyed | limits | reach TRIALS | crowded TRIALS\n", stderr);
+    fputs("usage: listen rules | cases | keyed | limits | reach TRIALS | crowded TRIALS\n", stderr);
     return 2;
   }
 

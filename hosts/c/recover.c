@@ -118,6 +118,25 @@ static void check_squeaky_start(void) {
   }
 }
 
+// Only a clean fingering gets its note back, so a leak's squeak lasts for as long as the leak.
+static void check_squeak_of_a_leak(void) {
+  use_scale(&scales[1]);
+  reed_Controls sealed = fingering(0, 0.5), leaking = sealed;
+  leaking.covers.data[23] = 0.93;
+  voice = at_rest;
+  play(sealed, 0.5);
+  play(leaking, 1);
+  play(leaking, 0.1);
+  EXPECT(fabs(cents_above(443.8)) <= 10, "there's no squeak after 1 s");
+  play(leaking, 1.9);
+  play(leaking, 0.1);
+  EXPECT(fabs(cents_above(443.8)) <= 10, "there's no squeak after 3 s");
+
+  play(sealed, 0.577);
+  play(sealed, 0.03 + 14 / 146.83);
+  EXPECT(fabs(cents_above(146.83)) <= 2, "the note isn't back once the hole is sealed");
+}
+
 static void check_cases(void) {
   use_equal_steps(31, 63, 0);
   EXPECT(fabs(fresh_note(0, 0.5, 0).hz - 146.05) < 0.1, "a slack lip doesn't give 146.05 Hz");
@@ -138,6 +157,7 @@ static void check_cases(void) {
   for (float lip = 0; lip <= 1; lip += 0.5) check_slur_from_the_top(lip);
 
   check_squeaky_start();
+  check_squeak_of_a_leak();
 }
 
 // Half of these are at one end of the range or the other.

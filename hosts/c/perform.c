@@ -75,6 +75,8 @@ static bool set_up(bool has_registers) {
   static const char *const problems[] = {
     [reed_Problem_bad_sample_rate] = "the sample rate is out of range",
     [reed_Problem_empty_scale] = "the scale has no notes",
+    // This is never printed, since `numbers` has no room for such a scale, and read_numbers refuses
+    // the line first. It's here so that every problem has a message.
     [reed_Problem_too_many_notes] = "the scale has too many notes",
     [reed_Problem_bad_pitch] = "a pitch isn't a positive number",
     [reed_Problem_not_rising] = "the scale has to rise",

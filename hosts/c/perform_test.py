@@ -1,5 +1,6 @@
 """Runs the performer, whose path is in PERFORM, and measures the sound files that it writes."""
 
+import errno
 import hashlib
 import itertools
 import math
@@ -11,6 +12,8 @@ import subprocess
 import tempfile
 import unittest
 import wave
+
+performer = os.path.abspath(os.environ["PERFORM"])
 
 phrase = "scale 48000 440\nhold 100 0.5 0.5 0\n"
 two_notes = "scale 48000 220 246.94\n"
@@ -24,7 +27,7 @@ demo_hashes = {
 
 
 def run_on(source, sound, stdin=None):
-    return subprocess.run([os.environ["PERFORM"], source, sound], stdin=stdin, capture_output=True, text=True)
+    return subprocess.run([performer, source, sound], stdin=stdin, capture_output=True, text=True)
 
 
 def strength(samples, rate, hz):
@@ -127,6 +130,20 @@ class Perform(unittest.TestCase):
         )
         self.assertGreater(max(samples), 3000)
 
+    def test_half_a_hole_sounds_between_two_notes(self):
+        run, rate, samples = self.perform(f"{two_notes}hold 1000 0.5 0.5 0.5\n")
+        self.assertEqual((run.returncode, len(samples)), (0, 48000))
+        self.assert_sounds(samples[24000:], rate, 232.1)
+
+    def test_comments_blank_lines_tabs_and_line_ends_change_no_byte(self):
+        plain = self.sound_file_of("scale 48000 220\nhold 100 0.5 0.5 0\n")
+        self.assertEqual(len(plain), 9644)
+        untidy = "# A comment\r\n\r\nscale\t48000 220 # another\r\nhold 100 0.5 0.5 0"
+        self.assertEqual(self.sound_file_of(untidy), plain)
+
+    def test_a_scale_alone_gives_a_file_with_no_samples(self):
+        self.assertEqual(len(self.sound_file_of("scale 48000 220\n")), 44)
+
     def test_the_key_overblows_and_is_up_if_it_is_left_out(self):
         run, rate, samples = self.perform(
             "registers 48000 2 200 225 600 675\n"
@@ -163,6 +180,8 @@ class Perform(unittest.TestCase):
             ("", "line 0: expected scale"),
             ("hold 1 1 1 1", "line 1: expected scale"),
             ("scale 100 440", "line 1: the sample rate is out of range"),
+            ("scale 48000 " + " ".join(map(str, range(101, 166))), "line 1: too many numbers"),
+            ("scale 48000 220 0", "line 1: a pitch isn't a positive number"),
             ("scale 48000 440 220", "line 1: the scale has to rise"),
             (
                 "registers 48000 1 200 225 600 675",
@@ -178,6 +197,7 @@ class Perform(unittest.TestCase):
             ("scale 48000 440\nhold 1 loud 1 1", "line 2: expected a number"),
             ("scale 48000 440\nhold 1 1", "line 2: expected MS BREATH LIP FINGERS"),
             ("scale 48000 440\nhold 1e12 1 1 1", "line 2: that length won't fit"),
+            ("scale 48000 440\nhold -1 0.5 0.5 0", "line 2: that length won't fit"),
             (phrase + "hold 1", "line 3: expected MS BREATH LIP FINGERS"),
             (f"{two_notes}{held}volume 13\n{held}", "line 3: the volume has to be from -40 to 12"),
             (f"{two_notes}{held}volume nan\n{held}", "line 3: the volume has to be from -40 to 12"),
@@ -187,6 +207,19 @@ class Perform(unittest.TestCase):
             (f"volume -6\n{two_notes}{held}{held}", "line 1: expected scale"),
         ]:
             self.assert_refused(script, message)
+
+    def test_no_arguments_get_the_usage(self):
+        run = subprocess.run([performer], cwd=self.folder, capture_output=True, text=True)
+        self.assertEqual((run.returncode, run.stderr), (2, "usage: perform SCRIPT OUTPUT.wav\n"))
+        self.assertEqual(list(self.folder.iterdir()), [])
+
+    def test_a_path_that_leads_nowhere_is_named_and_no_sound_file_is_written(self):
+        self.source.write_text(phrase)
+        missing = self.folder / "missing" / "file"
+        for source, sound in [(missing, self.sound), (self.source, missing)]:
+            run = run_on(source, sound)
+            self.assertEqual((run.returncode, run.stderr), (2, f"{missing}: {os.strerror(errno.ENOENT)}\n"))
+            self.assertEqual(list(self.folder.iterdir()), [self.source])
 
     def test_swapping_the_two_paths_does_not_cost_the_phrase(self):
         self.assertEqual(self.run_script(phrase).returncode, 0)

@@ -1,8 +1,11 @@
 #!/bin/sh
-# Plays many more random passages than test/hosts.sh has time for. Run it in the package's folder.
-set -eu
+# Plays many more random passages than test/fingers.sh has time for.
+. hosts/c/harness.sh
 
-stet build --lib c reed.stet -o dist/c
-cc -O2 -Wall -Wextra -Werror -iquote dist/c hosts/c/fingers.c dist/c/libreed.a -lm -o dist/fingers
-dist/fingers 400
-dist/fingers 300 microtonal
+build
+start 400
+start 300 keyed
+start 300 microtonal
+start_turned_up 200
+start_turned_up 150 keyed
+finish

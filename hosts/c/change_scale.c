@@ -1,4 +1,4 @@
-// Changes scale by README.md's own code, which test/volume.sh copies into readme.h, and checks from
+// Changes scale by README.md's own code, which test/change_scale.sh copies into readme.h, and checks from
 // the sound that she keeps her volume.
 
 #include "studio.h"

@@ -19,10 +19,11 @@ static void start_firmware(void) {
 }
 
 static void check_quiet_change_to_d_major(void) {
-  use_keyed_scale(&keyed_scales[1].scale, keyed_scales[1].lower_count);
+  set_up(scale_of(d_major));
+  check_all_in_tune();
   turn_knob(-40);
   play_live(fingering(0, 0.5), 0.3);
-  if (!prepare_scale((reed_F64Slice){pitches, scale->count}, lower_count)) abort();
+  if (!prepare_scale((reed_F64Slice){scale.pitches, scale.count}, scale.lower_count)) abort();
   switch_scale();
 
   play_live(fingering(5, 0.5), 0.5);
@@ -44,18 +45,19 @@ static double fiddle_with_knob(double decibels) {
 // However often she changes scale, and whenever she turns the knob, each sample of the new scale is
 // at her latest volume. A soft breath is never rounded off, so a new voice's samples show the gain.
 static void check_random_changes(void) {
-  static Scale drawn = {.name = "random", .rate = 48000, .count = 2, .semitones = {19}};
   static float at_zero[9600];
   double decibels = -40;
   turn_knob(decibels);
   for (int change = 0; change < 100; change++) {
-    drawn.lowest_hz = random_between(150, 900);
-    use_keyed_scale(&drawn, 1 + random_below(2));
+    Pattern drawn = {"random", 48000, .count = 2, .lowest_hz = random_between(150, 900), .semitones = {19}};
+    drawn.lower_count = 1 + random_below(2);
+    set_up(scale_of(drawn));
+    check_all_in_tune();
     reed_Controls controls = fingering(random_below(2), 0.2);
     reed_Voice_render(&at_rest, &controls, (reed_MutableF32Slice){at_zero, 9600});
 
     decibels = fiddle_with_knob(decibels);
-    if (!prepare_scale((reed_F64Slice){pitches, 2}, lower_count)) abort();
+    if (!prepare_scale((reed_F64Slice){scale.pitches, 2}, scale.lower_count)) abort();
     decibels = fiddle_with_knob(decibels);
     switch_scale();
 

@@ -3,13 +3,10 @@
 #include "studio.h"
 
 // Holes that are far apart, or far above the note that's sounding, do things that others don't.
-static const Scale wide_scales[] = {
-  {"42 semitones", 48000, 42, 146.83, {1}},
-  {"a leap of four octaves", 48000, 3, 55.00, {1, 48}},
-};
+static const Pattern widest_leap = {"a leap of four octaves", 48000, 3, 3, 55.00, {1, 48}};
 
 // Its low notes squeak until the voicing steps in, so fingers and breath also move while it's at work.
-static const Scale microtonal = {"two octaves of 31 steps", 48000, 63, 146.83, {12.0 / 31}};
+static const Pattern microtonal = {"two octaves of 31 steps", 48000, 63, 63, 146.83, {12.0 / 31}};
 
 // With no breath on it, a sensor may rest anywhere from 0 to 0.05.
 static float resting_reading(void) { return fmin(fmax(0.07 * random_share() - 0.01, 0), 0.05); }
@@ -18,7 +15,7 @@ static float resting_reading(void) { return fmin(fmax(0.07 * random_share() - 0.
 // puts her fingers down in a rest, they stop it with a thump.
 static void check_fingers_in_a_rest(int note, double seconds) {
   voice = at_rest;
-  play(fingering(0, 1), 0.1 + 20 / pitches[0]);
+  play(fingering(0, 1), 0.1 + 20 / scale.pitches[0]);
   play(fingering(note, 1), seconds);
   double loud = peak();
   play(fingering(note, resting_reading()), dying_time());
@@ -40,7 +37,7 @@ typedef struct {
 static void change_to(Passage *passage, reed_Controls controls, double seconds) {
   static reed_Voice unchanged;
   float expected[reed_max_sample_rate / 4000];
-  int start = sound_size, size = scale->rate / 4000;
+  int start = sound_size, size = scale.rate / 4000;
   unchanged = voice;
   reed_Voice_render(&unchanged, &passage->controls, (reed_MutableF32Slice){expected, size});
 
@@ -104,7 +101,7 @@ static void make_gesture(Passage *passage, Gesture gesture) {
 static void improvise(Passage *passage, int gestures) {
   while (gestures--) {
     make_gesture(passage, random_below(gesture_count));
-    if (random_below(3)) play_on(passage->controls, random_between(0, 0.03 + 8 / pitches[passage->low]));
+    if (random_below(3)) play_on(passage->controls, random_between(0, 0.03 + 8 / scale.pitches[passage->low]));
   }
 }
 
@@ -113,11 +110,11 @@ typedef struct { float breath; double peaks[reed_max_notes], corners[reed_max_no
 
 static HeldNotes held_notes(float breath) {
   HeldNotes held = {.breath = breath};
-  for (int note = 0; note < scale->count; note++) {
+  for (int note = 0; note < scale.count; note++) {
     reed_Controls controls = fingering(note, breath);
     voice = at_rest;
     for (controls.lip = 0; controls.lip <= 1; controls.lip += 0.5) {
-      hold(controls, pitches[note]);
+      hold(controls, scale.pitches[note]);
       held.peaks[note] = fmax(held.peaks[note], peak());
       held.corners[note] = fmax(held.corners[note], sharpness());
     }
@@ -127,7 +124,7 @@ static HeldNotes held_notes(float breath) {
 
 // Improvises from a held note, and leaves the voice sounding however the fingers happened to end.
 static Passage check_for_clicks(const HeldNotes *held, int holes) {
-  int low = random_below(scale->count - holes), high = low + holes;
+  int low = random_below(scale.count - holes), high = low + holes;
   double loudest = 0, sharpest = 0;
   for (int note = low; note <= high; note++) {
     loudest = fmax(loudest, held->peaks[note]);
@@ -136,10 +133,10 @@ static Passage check_for_clicks(const HeldNotes *held, int holes) {
 
   Passage passage = {low, high, held->breath, fingering(low + random_below(holes + 1), held->breath), 0};
   voice = at_rest;
-  play(passage.controls, 0.1 + 20 / pitches[low]);
+  play(passage.controls, 0.1 + 20 / scale.pitches[low]);
   play(passage.controls, 0.001);
   improvise(&passage, 12);
-  play_on(passage.controls, 0.03 + 8 / pitches[low]);
+  play_on(passage.controls, 0.03 + 8 / scale.pitches[low]);
 
   // A soft note hardly beats the reed against the mouthpiece, so it has few corners of its own. In
   // the bass, a gesture can make the reed beat for a cycle, with a corner like a half breath's.
@@ -152,8 +149,8 @@ static Passage check_for_clicks(const HeldNotes *held, int holes) {
 
 // Whatever she did, it's over once she fingers a note cleanly.
 static void check_landing(int note, float breath) {
-  hold(fingering(note, breath), pitches[note]);
-  double cents = cents_above(pitches[note]);
+  hold(fingering(note, breath), scale.pitches[note]);
+  double cents = cents_above(scale.pitches[note]);
   EXPECT(fabs(cents) <= (breath == 0.5 ? 2 : 10), "note %d lands %.2f cents off at breath %.2f", note, cents, breath);
 }
 
@@ -161,16 +158,16 @@ static void check_landing(int note, float breath) {
 static void check_dying_away(Passage passage, double loud, bool is_fidgeting) {
   passage.most_breath = passage.controls.breath = resting_reading();
   play(passage.controls, 0);
-  while (is_fidgeting && sound_size < (dying_time() - 0.05) * scale->rate)
+  while (is_fidgeting && sound_size < (dying_time() - 0.05) * scale.rate)
     make_gesture(&passage, random_below(gesture_count));
-  play_on(passage.controls, dying_time() - (double)sound_size / scale->rate);
+  play_on(passage.controls, dying_time() - (double)sound_size / scale.rate);
 
-  passage.low = 0, passage.high = scale->count - 1;
+  passage.low = 0, passage.high = scale.count - 1;
   play(passage.controls, 0.01);
   improvise(&passage, 4);
   EXPECT(peak() < loud / 1000, "the sound lingers at %.0f dB", 20 * log10(peak() / loud));
 
-  play(passage.controls, 0.1 + 50 / pitches[0]);
+  play(passage.controls, 0.1 + 50 / scale.pitches[0]);
   play(passage.controls, 0.01);
   improvise(&passage, 4);
   EXPECT(peak() == 0, "the sound never ends: %g", peak());
@@ -181,7 +178,7 @@ static void check_passages(float breath, int count) {
   HeldNotes held = held_notes(breath);
   for (int trial = 0; trial < count; trial++) {
     // Most passages are narrow, since a high note's own corners could hide a click in a low one.
-    int most_holes = trial % 3 ? fmin(3, scale->count - 1) : scale->count - 1;
+    int most_holes = trial % 3 ? fmin(3, scale.count - 1) : scale.count - 1;
     Passage passage = check_for_clicks(&held, 1 + random_below(most_holes));
     double loud = peak();
     untidy = voice;
@@ -204,27 +201,27 @@ static double find_cents_above(double hz, double low, double high) {
 static void check_leak(int note, int hole, float breath) {
   static const float covers[] = {0.94, 0.93, 0.9, 0.8, 0.5, 0};
   static reed_Voice leaking;
-  double interval = 1200 * log2(pitches[hole + 1] / pitches[note]);
+  double interval = 1200 * log2(scale.pitches[hole + 1] / scale.pitches[note]);
   voice = at_rest;
-  hold(fingering(hole + 1, breath), pitches[hole + 1]);
+  hold(fingering(hole + 1, breath), scale.pitches[hole + 1]);
   double upper_peak = peak();
 
   // A sensor that falls a little short isn't a leak.
   reed_Controls controls = fingering(note, breath);
   controls.covers.data[hole] = 0.95;
   voice = at_rest;
-  hold(controls, pitches[note]);
-  double sealed_peak = peak(), last = cents_above(pitches[note]);
+  hold(controls, scale.pitches[note]);
+  double sealed_peak = peak(), last = cents_above(scale.pitches[note]);
   EXPECT(fabs(last) <= (breath == 0.5 ? 2 : 10), "hole %d leaks at 0.95: %.2f cents", hole, last);
 
   for (size_t i = 0; i < sizeof covers / sizeof *covers; i++) {
     controls.covers.data[hole] = covers[i];
-    hold(controls, pitches[note]);
+    hold(controls, scale.pitches[note]);
     EXPECT(peak() < 1.2 * fmax(sealed_peak, upper_peak), "note %d blares with hole %d at %.2f", note, hole, covers[i]);
 
     // From farther up than an octave, a leak may make the note squeak or choke instead.
     if (interval < 1201) {
-      double cents = find_cents_above(pitches[note], last, interval);
+      double cents = find_cents_above(scale.pitches[note], last, interval);
       EXPECT(last - 0.5 < cents && cents < interval + 10 && peak() > sealed_peak / 2,
              "note %d bends from %.1f to %.1f with hole %d at %.2f", note, last, cents, hole, covers[i]);
       last = cents;
@@ -240,23 +237,26 @@ static void check_leak(int note, int hole, float breath) {
 
 // Tries the top hole and about eight others, under the lowest note and one in the middle.
 static void check_leaks(float breath) {
-  for (int note = 0; note < scale->count - 1; note += scale->count / 2)
-    for (int hole = scale->count - 2; hole >= note; hole -= 1 + scale->count / 10) check_leak(note, hole, breath);
+  for (int note = 0; note < scale.count - 1; note += scale.count / 2)
+    for (int hole = scale.count - 2; hole >= note; hole -= 1 + scale.count / 10) check_leak(note, hole, breath);
 }
 
-// Treats an upper register as a scale of its own, which is played with the key held down.
-static void use_upper_register(const KeyedScale *keyed) {
-  static Scale upper;
-  use_keyed_scale(&keyed->scale, keyed->lower_count);
-  upper = keyed->scale;
-  upper.count -= lower_count;
-  memmove(pitches, pitches + lower_count, upper.count * sizeof *pitches);
-  scale = &upper, lower_count = 0, is_key_held = true;
+// Returns the upper register as a scale of its own, which is played with the key held down.
+static Scale upper_register(void) {
+  int count = scale.count - scale.lower_count;
+  Scale upper = {scale.name, scale.rate, count, .lower_count = count, .is_key_held = true};
+  memcpy(upper.pitches, scale.pitches + scale.lower_count, count * sizeof *upper.pitches);
+  return upper;
 }
 
-static void check_scale(int passages) {
-  for (int note = 1; note < scale->count; note++) check_fingers_in_a_rest(note, 0.1);
-  check_fingers_in_a_rest(scale->count - 1, 5);
+// Of a scale with two registers, this only plays the upper one.
+static void check_scale(Pattern pattern, int passages) {
+  set_up(scale_of(pattern));
+  check_all_in_tune();
+  if (has_registers()) scale = upper_register();
+
+  for (int note = 1; note < scale.count; note++) check_fingers_in_a_rest(note, 0.1);
+  check_fingers_in_a_rest(scale.count - 1, 5);
   for (float breath = 0.25; breath <= 1; breath *= 2) {
     check_leaks(breath);
     check_passages(breath, passages);
@@ -273,14 +273,13 @@ int main(int argc, char **argv) {
   }
 
   if (is_keyed) {
-    for (size_t i = 0; i < sizeof keyed_scales / sizeof *keyed_scales; i++)
-      use_upper_register(&keyed_scales[i]), check_scale(passages);
+    for (int i = 0; i < COUNT(keyed_patterns); i++) check_scale(*keyed_patterns[i], passages);
   } else if (is_microtonal) {
-    use_scale(&microtonal), check_scale(passages);
+    check_scale(microtonal, passages);
   } else {
-    for (size_t i = 0; i < sizeof scales / sizeof *scales; i++) use_scale(&scales[i]), check_scale(passages);
-    for (size_t i = 0; i < sizeof wide_scales / sizeof *wide_scales; i++)
-      use_scale(&wide_scales[i]), check_scale(passages);
+    for (int i = 0; i < COUNT(plain_patterns); i++) check_scale(*plain_patterns[i], passages);
+    check_scale(wide_chromatic, passages);
+    check_scale(widest_leap, passages);
   }
 
   printf("fingers: %d failures\n", failures);

@@ -4,14 +4,14 @@
 #include "studio.h"
 
 // A note has this many seconds to speak.
-static double speaking_time(int note) { return 0.04 + 12 / pitches[open_holes(note)]; }
+static double speaking_time(int note) { return 0.04 + 12 / scale.pitches[open_holes(note)]; }
 
 // Plays on, and checks that what's sounding is this pitch.
 static void check_sounds(reed_Controls controls, double hz) {
   play(controls, 0.03 + 14 / hz);
   double cents = cents_above(hz);
   EXPECT(fabs(cents) <= (controls.breath == 0.5 ? 2 : 10), "%.2f Hz at %d is %.2f cents off at breath %.2f",
-         hz, scale->rate, cents, controls.breath);
+         hz, scale.rate, cents, controls.breath);
 }
 
 // How loud and how sharp some notes are when they're simply held.
@@ -19,7 +19,7 @@ typedef struct { double peak, corner; } Held;
 
 static void add_held(Held *held, int note, float breath) {
   voice = at_rest;
-  hold(fingering(note, breath), pitches[note]);
+  hold(fingering(note, breath), scale.pitches[note]);
   *held = (Held){fmax(held->peak, peak()), fmax(held->corner, sharpness())};
 }
 
@@ -37,7 +37,7 @@ static void check_over_the_break(float breath, double lead) {
     // Unless the key and the fingers move together, she plays a third note on the way.
     int keyed = notes[lead > 0 ? i : i - 1], fingered = notes[lead < 0 ? i : i - 1];
     add_held(&held[i], notes[i - 1], breath);
-    add_held(&held[i], open_holes(fingered) + is_upper(keyed) * lower_count, breath);
+    add_held(&held[i], open_holes(fingered) + is_upper(keyed) * scale.lower_count, breath);
     add_held(&held[i], notes[i], breath);
   }
 
@@ -80,12 +80,10 @@ static void check_poor_sensor(void) {
 
 // The key goes down at about 0.6 and up at about 0.4, and between those stays as it was.
 static void check_edges_of_the_key(void) {
-  static const Scale six_notes = {.name = "six notes", .rate = 48000, .count = 6};
   static const float readings[] = {0.59, 0.61, 0.41, 0.39};
   static const double hz[] = {225, 675, 675, 225};
-  scale = &six_notes, lower_count = 3;
-  memcpy(pitches, (double[]){200, 225, 250, 600, 675, 760}, 6 * sizeof *pitches);
-  EXPECT(check_report() == 0, "some notes are out of reach");
+  set_up((Scale){"six notes", 48000, .count = 6, .lower_count = 3, .pitches = {200, 225, 250, 600, 675, 760}});
+  check_all_in_tune();
 
   reed_Controls controls = fingering(1, 0.5);
   voice = at_rest;
@@ -102,14 +100,15 @@ static void check_missing_holes(int note) {
   reed_Controls controls = fingering(note, 0.5);
   voice = at_rest;
   reed_Voice_render(&voice, &controls, (reed_MutableF32Slice){expected, 4800});
-  for (int hole = lower_count - 1; hole < reed_max_holes; hole++) controls.covers.data[hole] = hole % 2 * 0.5;
+  for (int hole = scale.lower_count - 1; hole < reed_max_holes; hole++) controls.covers.data[hole] = hole % 2 * 0.5;
   voice = at_rest;
-  play(controls, 4800.0 / scale->rate);
+  play(controls, 4800.0 / scale.rate);
   EXPECT(!memcmp(sound, expected, sizeof expected), "note %d depends on holes that aren't there", note);
 }
 
 static void check_clarinet(void) {
-  use_keyed_scale(&keyed_scales[0].scale, keyed_scales[0].lower_count);
+  set_up(scale_of(clarinet));
+  check_all_in_tune();
   for (int lead = -20; lead <= 20; lead += 20) {
     check_over_the_break(0.2, lead / 1000.0);
     check_over_the_break(0.5, lead / 1000.0);
@@ -117,7 +116,7 @@ static void check_clarinet(void) {
   }
 
   check_poor_sensor();
-  for (int note = 0; note < scale->count; note++) check_missing_holes(note);
+  for (int note = 0; note < scale.count; note++) check_missing_holes(note);
 }
 
 static void check_level(int note) {
@@ -125,7 +124,7 @@ static void check_level(int note) {
   add_held(&upper, note, 0.5);
   add_held(&partner, open_holes(note), 0.5);
   double decibels = 20 * log10(upper.peak / partner.peak);
-  EXPECT(fabs(decibels) <= 6, "%.2f Hz at %d is %.1f dB from its partner", pitches[note], scale->rate, decibels);
+  EXPECT(fabs(decibels) <= 6, "%.2f Hz at %d is %.1f dB from its partner", scale.pitches[note], scale.rate, decibels);
 }
 
 // Starts a note from rest, and by a slur from its partner and from some other note.
@@ -133,13 +132,13 @@ static void check_speaking(int note, float breath) {
   Held held = {0};
   add_held(&held, note, breath);
   for (int start = 0; start < 3; start++) {
-    int from = start == 1 ? open_holes(note) : random_below(scale->count);
+    int from = start == 1 ? open_holes(note) : random_below(scale.count);
     voice = at_rest;
     if (start > 0) play(fingering(from, breath), speaking_time(from));
-    play(fingering(note, breath), speaking_time(note) - 2 / pitches[note]);
-    play(fingering(note, breath), 2 / pitches[note]);
-    EXPECT(peak() > held.peak / 2, "%.2f Hz is slow to speak at breath %.2f", pitches[note], breath);
-    check_sounds(fingering(note, breath), pitches[note]);
+    play(fingering(note, breath), speaking_time(note) - 2 / scale.pitches[note]);
+    play(fingering(note, breath), 2 / scale.pitches[note]);
+    EXPECT(peak() > held.peak / 2, "%.2f Hz is slow to speak at breath %.2f", scale.pitches[note], breath);
+    check_sounds(fingering(note, breath), scale.pitches[note]);
   }
 }
 
@@ -150,7 +149,7 @@ static void check_release(int note, float breath) {
   voice = at_rest;
   play(controls, speaking_time(note) * (1 + random_share()));
   play(fingering(note, breath), speaking_time(note));
-  check_sounds(fingering(note, breath), pitches[note]);
+  check_sounds(fingering(note, breath), scale.pitches[note]);
 }
 
 static void check_lip(int note, float breath) {
@@ -158,10 +157,10 @@ static void check_lip(int note, float breath) {
   double last = -120;
   for (controls.lip = 0; controls.lip <= 1; controls.lip += 0.5) {
     voice = at_rest;
-    hold(controls, pitches[note]);
-    double cents = cents_above(pitches[note]);
+    hold(controls, scale.pitches[note]);
+    double cents = cents_above(scale.pitches[note]);
     EXPECT(last + 15 < cents && cents < 100, "a lip of %.1f takes %.2f Hz from %.1f to %.1f cents at breath %.2f",
-           controls.lip, pitches[note], last, cents, breath);
+           controls.lip, scale.pitches[note], last, cents, breath);
     last = cents;
   }
 }
@@ -169,7 +168,7 @@ static void check_lip(int note, float breath) {
 static void check_playable(int note) {
   static const float breaths[] = {0.2, 0.5, 1};
   check_level(note);
-  for (int i = 0; i < 3 && pitches[note] <= 4000; i++) {
+  for (int i = 0; i < 3 && scale.pitches[note] <= 4000; i++) {
     check_speaking(note, breaths[i]);
     check_lip(note, breaths[i]);
     check_release(open_holes(note), breaths[i]);
@@ -182,17 +181,17 @@ static double fumble_key(reed_Controls *controls, double seconds) {
   static const float odd[] = {0, 1, 0.5, 3e38, -3e38, NAN, INFINITY, -INFINITY};
   static reed_Voice unchanged;
   float expected[reed_max_sample_rate / 4000];
-  int manner = random_below(3), size = scale->rate / 4000, end = sound_size + seconds * scale->rate;
+  int manner = random_below(3), size = scale.rate / 4000, end = sound_size + seconds * scale.rate;
   double pause = 0.0003 * pow(100, random_share()), jolt = 0;
   while (sound_size + size < end) {
     unchanged = voice;
     reed_Voice_render(&unchanged, controls, (reed_MutableF32Slice){expected, size});
     if (manner == 0) controls->key = !(controls->key > 0.5);
-    else if (manner == 1) controls->key = 0.5 + 0.5 * sin(30.0 * sound_size / scale->rate);
+    else if (manner == 1) controls->key = 0.5 + 0.5 * sin(30.0 * sound_size / scale.rate);
     else controls->key = odd[random_below(8)];
 
     int start = sound_size;
-    play_on(*controls, fmin(pause, (double)(end - start) / scale->rate));
+    play_on(*controls, fmin(pause, (double)(end - start) / scale.rate));
     for (int i = 0; i < size; i++) jolt = fmax(jolt, fabs(sound[start + i] - expected[i]));
   }
   return jolt;
@@ -225,10 +224,10 @@ static void check_fumbled_key(int note, float breath) {
 static void check_key_decides(int note, float breath) {
   voice = at_rest;
   for (int moves = 1 + random_below(4); moves > 0; moves--) {
-    reed_Controls controls = fingering(random_below(2) ? note : random_below(scale->count), random_share());
+    reed_Controls controls = fingering(random_below(2) ? note : random_below(scale.count), random_share());
     controls.lip = random_share();
     for (int leaks = random_below(3); leaks > 0; leaks--)
-      controls.covers.data[random_below(lower_count)] = sqrt(random_share());
+      controls.covers.data[random_below(scale.lower_count)] = sqrt(random_share());
     play(controls, 0);
     fumble_key(&controls, 0.1 * random_share());
     EXPECT(peak() < 0.75, "the key drives the sound up to the ceiling");
@@ -236,72 +235,74 @@ static void check_key_decides(int note, float breath) {
     if (random_below(2)) play(controls, speaking_time(0) * random_share());
   }
 
-  play(fingering(note, breath), 0.1 + 30 / pitches[note]);
-  check_sounds(fingering(note, breath), pitches[note]);
+  play(fingering(note, breath), 0.1 + 30 / scale.pitches[note]);
+  check_sounds(fingering(note, breath), scale.pitches[note]);
 }
 
-static void check_scale(const KeyedScale *keyed, int trials) {
+static void check_scale(Pattern pattern, int trials) {
   static const float breaths[] = {0.2, 0.5, 1};
-  use_keyed_scale(&keyed->scale, keyed->lower_count);
-  for (int note = lower_count; note < scale->count; note++) check_playable(note);
+  set_up(scale_of(pattern));
+  check_all_in_tune();
+  for (int note = scale.lower_count; note < scale.count; note++) check_playable(note);
   for (int trial = 0; trial < 3 * trials; trial++) {
-    check_fumbled_key(lower_count + random_below(scale->count - lower_count), breaths[trial % 3]);
-    check_key_decides(random_below(scale->count), breaths[trial % 3]);
+    check_fumbled_key(scale.lower_count + random_below(scale.count - scale.lower_count), breaths[trial % 3]);
+    check_key_decides(random_below(scale.count), breaths[trial % 3]);
   }
 }
 
 // The first twelve trials put each scale, at each rate, at the very ends of 55 to 2,000 Hz.
 static void check_ordinary_scales(int trials) {
-  static const KeyedScale kinds[] = {
-    {{"any major", 0, 22, 0, {2, 2, 1, 2, 2, 2, 1}}, 11},
-    {{"any minor", 0, 22, 0, {2, 1, 2, 2, 1, 2, 2}}, 11},
-    {{"any semitones", 0, 38, 0, {1}}, 19},
+  static const Pattern kinds[] = {
+    {"any major", .count = 22, .lower_count = 11, .semitones = {2, 2, 1, 2, 2, 2, 1}},
+    {"any minor", .count = 22, .lower_count = 11, .semitones = {2, 1, 2, 2, 1, 2, 2}},
+    {"any semitones", .count = 38, .lower_count = 19, .semitones = {1}},
   };
-  static Scale drawn;
   for (int trial = 0; trial < trials; trial++) {
-    drawn = kinds[trial % 3].scale;
+    Pattern drawn = kinds[trial % 3];
     drawn.rate = trial % 2 ? 44100 : 48000;
     double highest_start = 2000 / exp2((drawn.count == 38 ? 37 : 36) / 12.0);
     drawn.lowest_hz = 55 * pow(highest_start / 55, trial < 12 ? trial / 6 : random_share());
-    use_keyed_scale(&drawn, kinds[trial % 3].lower_count);
+    set_up(scale_of(drawn));
+    check_all_in_tune();
   }
 }
 
 // Draws a scale whose notes may be crowded or too high, and whose upper ones may be no twelfth.
-static void draw_scale(void) {
-  static Scale drawn = {.name = "random"};
-  scale = &drawn;
-  drawn.rate = (int)(reed_min_sample_rate * pow(24, random_share()));
-  lower_count = 1 + random_below(6);
-  drawn.count = lower_count + 1 + random_below(lower_count);
-  pitches[0] = 60 * pow(60, random_share());
+static Scale draw_scale(void) {
+  Scale drawn = {"random", .rate = random_rate()};
+  drawn.lower_count = 1 + random_below(6);
+  drawn.count = drawn.lower_count + 1 + random_below(drawn.lower_count);
+  drawn.pitches[0] = 60 * pow(60, random_share());
   for (int note = 1; note < drawn.count; note++) {
-    double hz = is_upper(note) ? 3 * pitches[open_holes(note)] * exp2((random_share() - 0.5) / 4)
-                               : pitches[note - 1] * exp2(0.6 * pow(60, -random_share()));
-    pitches[note] = fmax(hz, 1.001 * pitches[note - 1]);
+    int partner = note - drawn.lower_count;
+    double hz = partner >= 0 ? 3 * drawn.pitches[partner] * exp2((random_share() - 0.5) / 4)
+                             : drawn.pitches[note - 1] * exp2(0.6 * pow(60, -random_share()));
+    drawn.pitches[note] = fmax(hz, 1.001 * drawn.pitches[note - 1]);
   }
+  return drawn;
 }
 
 static void check_random_scale(void) {
-  draw_scale();
+  set_up(draw_scale());
   check_report();
-  reed_Tuning alone = reed_Voice_set_up(&voice, scale->rate, (reed_F64Slice){pitches, lower_count}).ok;
-  reed_Tuning both =
-    reed_Voice_set_up_registers(&voice, scale->rate, (reed_F64Slice){pitches, scale->count}, lower_count).ok;
+  Scale lower_register = scale;
+  lower_register.count = scale.lower_count;
+  reed_Tuning alone = tuning_of(lower_register);
 
-  for (int note = 0; note < scale->count; note++) {
-    reed_Note report = both.notes.data[note], lower = alone.notes.data[open_holes(note)];
-    bool is_twelfth = fabs(1200 * log2(pitches[note] / 3 / pitches[open_holes(note)])) <= 120;
-    bool is_in_reach = !is_upper(note) || (is_twelfth && pitches[note] <= fmin(scale->rate / 4.0, 8000));
+  for (int note = 0; note < scale.count; note++) {
+    reed_Note report = tuning.notes.data[note], lower = alone.notes.data[open_holes(note)];
+    bool is_twelfth = fabs(1200 * log2(scale.pitches[note] / 3 / scale.pitches[open_holes(note)])) <= 120;
+    bool is_in_reach = !is_upper(note) || (is_twelfth && scale.pitches[note] <= fmin(scale.rate / 4.0, 8000));
     if (report.kind == reed_Note_unreachable) {
-      EXPECT(lower.kind == reed_Note_unreachable || !is_in_reach, "%.2f Hz at %d is given up", pitches[note], scale->rate);
+      EXPECT(lower.kind == reed_Note_unreachable || !is_in_reach, "%.2f Hz at %d is given up", scale.pitches[note],
+             scale.rate);
       continue;
     }
 
     EXPECT(lower.kind == reed_Note_in_tune && report.in_tune.meters == lower.in_tune.meters,
-           "%.2f Hz at %d has moved a hole", pitches[note], scale->rate);
+           "%.2f Hz at %d has moved a hole", scale.pitches[note], scale.rate);
     if (is_upper(note)) check_playable(note);
-    else EXPECT(report.in_tune.hz == lower.in_tune.hz, "%.2f Hz at %d has changed", pitches[note], scale->rate);
+    else EXPECT(report.in_tune.hz == lower.in_tune.hz, "%.2f Hz at %d has changed", scale.pitches[note], scale.rate);
     check_release(open_holes(note), 0.5);
     check_key_decides(note, 0.5);
   }
@@ -310,20 +311,17 @@ static void check_random_scale(void) {
 // A soft breath is flattest just under 4 kHz. From about there, a note is also drawn to any pitch
 // whose cycle is a whole number of the model's steps.
 static void check_high_notes(int rate) {
-  static Scale pair = {.name = "high", .count = 2, .semitones = {19}};
-  pair.rate = rate;
   for (double hz = 3999; hz > 3700; hz -= 10) {
-    pair.lowest_hz = hz / exp2(19 / 12.0);
-    use_keyed_scale(&pair, 1);
+    set_up(scale_of((Pattern){"high", rate, 2, 1, hz / exp2(19 / 12.0), {19}}));
+    check_all_in_tune();
     check_playable(1);
   }
 
   for (int steps = 10; steps <= 24; steps++) {
     for (double cents = -4; cents <= 4; cents += 0.5) {
-      pitches[1] = 2.0 * rate / steps * exp2(cents / 1200), pitches[0] = pitches[1] / 3;
-      reed_TuningOrProblem tuning = reed_Voice_set_up_registers(&voice, rate, (reed_F64Slice){pitches, 2}, 1);
-      EXPECT(tuning.kind == reed_TuningOrProblem_ok && tuning.ok.unreachable_count == 0,
-             "%.2f Hz at %d is given up", pitches[1], rate);
+      double hz = 2.0 * rate / steps * exp2(cents / 1200);
+      set_up((Scale){"sticky", rate, .count = 2, .lower_count = 1, .pitches = {hz / 3, hz}});
+      EXPECT(tuning.unreachable_count == 0, "%.2f Hz at %d is given up", hz, rate);
     }
   }
 }
@@ -332,10 +330,10 @@ int main(int argc, char **argv) {
   int trials = argc == 3 ? atoi(argv[2]) : 0;
   if (trials > 0 && !strcmp(argv[1], "playing")) {
     check_clarinet();
-    for (size_t i = 0; i < sizeof keyed_scales / sizeof *keyed_scales; i++) check_scale(&keyed_scales[i], trials);
+    for (int i = 0; i < COUNT(keyed_patterns); i++) check_scale(*keyed_patterns[i], trials);
 
-    static const Scale largest = {"largest", reed_max_sample_rate, reed_max_notes, 25.5, {0.56}};
-    use_keyed_scale(&largest, reed_max_notes / 2);
+    set_up(scale_of((Pattern){"largest", reed_max_sample_rate, reed_max_notes, reed_max_notes / 2, 25.5, {0.56}}));
+    check_all_in_tune();
   } else if (trials > 0 && !strcmp(argv[1], "scales")) {
     check_ordinary_scales(trials);
     check_high_notes(44100);

@@ -12,8 +12,8 @@ static void check_tuning_and_swell(int note) {
   double softer = 0.005, softer_power = 0;
   for (int i = 0; i < 5; i++) {
     voice = at_rest;
-    hold(fingering(note, breaths[i]), pitches[note]);
-    double cents = cents_above(pitches[note]);
+    hold(fingering(note, breaths[i]), scale.pitches[note]);
+    double cents = cents_above(scale.pitches[note]);
     EXPECT(fabs(cents) <= (breaths[i] == 0.5 ? 2 : 10), "note %d is %.2f cents off at breath %.1f",
            note, cents, breaths[i]);
 
@@ -26,14 +26,14 @@ static void check_tuning_and_swell(int note) {
 
 // Slowly uncovers the hole that takes the note below up to this one.
 static void check_bend(int note) {
-  double interval = 1200 * log2(pitches[note] / pitches[note - 1]), last = 0;
+  double interval = 1200 * log2(scale.pitches[note] / scale.pitches[note - 1]), last = 0;
   reed_Controls controls = fingering(note - 1, 0.5);
   voice = at_rest;
   for (int eighths = 1; eighths <= 8; eighths++) {
     controls.covers.data[open_holes(note) - 1] = 1 - eighths / 8.0;
-    double hz = 1 / ((8 - eighths) / 8.0 / pitches[note - 1] + eighths / 8.0 / pitches[note]);
+    double hz = 1 / ((8 - eighths) / 8.0 / scale.pitches[note - 1] + eighths / 8.0 / scale.pitches[note]);
     hold(controls, hz);
-    double cents = cents_above(hz) + 1200 * log2(hz / pitches[note - 1]);
+    double cents = cents_above(hz) + 1200 * log2(hz / scale.pitches[note - 1]);
     EXPECT(last < cents && cents < last + interval / 4, "note %d bends from %.1f to %.1f", note, last, cents);
     EXPECT(eighths != 4 || fabs(cents / interval - 0.5) < 0.15, "half of hole %d gives %.1f", note - 1, cents);
     last = cents;
@@ -42,27 +42,27 @@ static void check_bend(int note) {
 
 static void check_dying_away(int note) {
   voice = at_rest;
-  hold(fingering(note, 1), pitches[note]);
+  hold(fingering(note, 1), scale.pitches[note]);
   double loud = peak();
   play(fingering(note, 0), 0.002);
-  play(fingering(note, 0), 1 / pitches[note]);
+  play(fingering(note, 0), 1 / scale.pitches[note]);
   EXPECT(peak() > loud / 4, "note %d is cut off", note);
 
-  play(fingering(note, 0), 0.05 + 10 / pitches[0]);
+  play(fingering(note, 0), 0.05 + 10 / scale.pitches[0]);
   play(fingering(note, 0), 0.1);
   EXPECT(peak() < loud / 1000, "note %d lingers at %g", note, peak());
 
   // No sound may be left trapped behind a covered hole.
-  play(fingering(0, 0), 0.2 + 120 / pitches[0]);
-  play(fingering(scale->count - 1, 0), 0.1);
+  play(fingering(0, 0), 0.2 + 120 / scale.pitches[0]);
+  play(fingering(scale.count - 1, 0), 0.1);
   EXPECT(peak() == 0, "note %d never falls silent: %g", note, peak());
 }
 
 // If a resting voice sank into the subnormal numbers, which are slow, the audio could stall.
 static void check_long_rest(void) {
   voice = at_rest;
-  hold(fingering(scale->count - 1, 1), pitches[0]);
-  play(fingering(1, 0), 0.1 + 10 / pitches[0]);
+  hold(fingering(scale.count - 1, 1), scale.pitches[0]);
+  play(fingering(1, 0), 0.1 + 10 / scale.pitches[0]);
   feclearexcept(FE_UNDERFLOW);
   for (int second = 0; second < 10; second++) play(fingering(1, 0), 1);
   EXPECT(!fetestexcept(FE_UNDERFLOW), "a long rest underflows");
@@ -72,26 +72,26 @@ static void check_long_rest(void) {
 static void check_slurs(float breath) {
   static reed_Voice sounding[reed_max_notes];
   double peaks[reed_max_notes], corners[reed_max_notes];
-  for (int note = 0; note < scale->count; note++) {
+  for (int note = 0; note < scale.count; note++) {
     voice = at_rest;
-    hold(fingering(note, breath), pitches[note]);
+    hold(fingering(note, breath), scale.pitches[note]);
     sounding[note] = voice;
     peaks[note] = peak();
     corners[note] = sharpness();
   }
 
-  for (int from = 0; from < scale->count; from++) {
-    for (int to = 0; to < scale->count; to++) {
+  for (int from = 0; from < scale.count; from++) {
+    for (int to = 0; to < scale.count; to++) {
       // The recording starts before the fingers move, so that a jump at that moment is in it.
       voice = sounding[from];
       play(fingering(from, breath), 0.001);
-      play_on(fingering(to, breath), 0.1 + 30 / pitches[to]);
+      play_on(fingering(to, breath), 0.1 + 30 / scale.pitches[to]);
       double corner = sharpness() / fmax(corners[from], corners[to]);
       double bump = peak() / fmax(peaks[from], peaks[to]);
       EXPECT(corner < 1.5 && bump < 1.2, "%d to %d clicks: %.2f, %.2f", from, to, corner, bump);
 
-      play(fingering(to, breath), 0.03 + 14 / pitches[to]);
-      double cents = cents_above(pitches[to]);
+      play(fingering(to, breath), 0.03 + 14 / scale.pitches[to]);
+      double cents = cents_above(scale.pitches[to]);
       EXPECT(fabs(cents) <= (breath == 0.5 ? 2 : 10), "%d to %d lands %.2f cents off", from, to, cents);
     }
   }
@@ -106,9 +106,9 @@ static float wild_reading(void) {
 // is pumped up. Neither may be much louder than hard blowing, or need the limit at the ceiling.
 static void check_wild_readings(void) {
   double hardest = 0, wildest = 0;
-  for (int note = 0; note < scale->count; note++) {
+  for (int note = 0; note < scale.count; note++) {
     voice = at_rest;
-    hold(fingering(note, 1), pitches[note]);
+    hold(fingering(note, 1), scale.pitches[note]);
     hardest = fmax(hardest, peak());
   }
   EXPECT(0.35 < hardest && hardest < (chosen_volume() > 0 ? 0.73 : 0.55), "the hardest breath peaks at %.2f", hardest);
@@ -117,7 +117,7 @@ static void check_wild_readings(void) {
   for (int block = 0; block < 1500; block++) {
     controls.breath = wild_reading();
     controls.lip = wild_reading();
-    if (lower_count) controls.key = wild_reading();
+    if (has_registers()) controls.key = wild_reading();
     for (int hole = 0; hole < reed_max_holes; hole++)
       if (random_share() < 0.3) controls.covers.data[hole] = wild_reading();
     play(controls, pow(10, -5 + 4 * random_share()));
@@ -125,20 +125,20 @@ static void check_wild_readings(void) {
   }
 
   for (int trial = 0; trial < 42; trial++) {
-    int note = (int)(random_share() * scale->count), shaken = 1 + trial % 7;
+    int note = (int)(random_share() * scale.count), shaken = 1 + trial % 7;
     for (int half_cycle = 0; half_cycle < 200; half_cycle++) {
       bool is_up = half_cycle % 2;
-      controls = fingering(shaken & 1 && is_up ? scale->count - 1 : note, !(shaken & 2) || is_up);
+      controls = fingering(shaken & 1 && is_up ? scale.count - 1 : note, !(shaken & 2) || is_up);
       if (shaken & 4) controls.lip = is_up;
       if (trial % 3 == 0) controls.key = is_up;
-      play(controls, (trial % 2 ? 0.5 : 0.25) / pitches[note]);
+      play(controls, (trial % 2 ? 0.5 : 0.25) / scale.pitches[note]);
       wildest = fmax(wildest, peak());
     }
   }
 
   EXPECT(wildest < 1.5 * hardest && wildest < 0.75, "%.2f against %.2f", wildest, hardest);
-  hold(fingering(0, 0.5), pitches[0]);
-  EXPECT(fabs(cents_above(pitches[0])) <= 2, "the voice doesn't recover");
+  hold(fingering(0, 0.5), scale.pitches[0]);
+  EXPECT(fabs(cents_above(scale.pitches[0])) <= 2, "the voice doesn't recover");
 }
 
 // Returns how loud a note is once it has been held from rest for 4 s.
@@ -153,8 +153,9 @@ static double settled_peak(int note, float breath, float lip) {
 
 // A breath of 0.08 only hisses, however long it lasts, and one of 0.2 speaks.
 static void check_faint_breath(void) {
-  use_keyed_scale(&keyed_scales[1].scale, keyed_scales[1].lower_count);
-  for (int note = 0; note < scale->count; note++) {
+  set_up(scale_of(d_major));
+  check_all_in_tune();
+  for (int note = 0; note < scale.count; note++) {
     for (float lip = 0; lip <= 1; lip += 0.5) {
       double faint = settled_peak(note, 0.08, lip), soft = settled_peak(note, 0.2, lip);
       EXPECT(faint < 0.0002 && soft > 0.05, "note %d peaks at %.5f and %.3f at lip %.1f", note, faint, soft, lip);
@@ -165,18 +166,18 @@ static void check_faint_breath(void) {
 static void check_lip_bend(int note, float lip, double expected) {
   reed_Controls controls = fingering(note, 0.5);
   voice = at_rest;
-  hold(controls, pitches[note]);
-  double neutral = cents_above(pitches[note]);
+  hold(controls, scale.pitches[note]);
+  double neutral = cents_above(scale.pitches[note]);
   controls.lip = lip;
-  hold(controls, pitches[note]);
-  double bend = cents_above(pitches[note]) - neutral;
+  hold(controls, scale.pitches[note]);
+  double bend = cents_above(scale.pitches[note]) - neutral;
   EXPECT(fabs(bend - expected) <= 1, "a lip of %.0f bends note %d by %.1f cents", lip, note, bend);
 }
 
 // The lip only stretches the bore above the top hole, which is little of a wide scale's lowest note.
 static void check_lip_in_a_wide_scale(void) {
-  static const Scale wide = {"42 semitones", 48000, 42, 146.83, {1}};
-  use_scale(&wide);
+  set_up(scale_of(wide_chromatic));
+  check_all_in_tune();
   check_lip_bend(0, 0, -4);
   check_lip_bend(0, 1, 3);
   check_lip_bend(41, 0, -45);
@@ -189,94 +190,83 @@ static void check_cases(void) {
 }
 
 static void check_random_scales(void) {
-  static Scale drawn = {.name = "random"};
-  scale = &drawn;
   int notes = 0, unreachable = 0;
   for (int trial = 0; trial < 60; trial++) {
-    drawn.rate = (int)(reed_min_sample_rate * pow(24, random_share()));
-    drawn.count = 1 + (int)(12 * random_share());
-    pitches[0] = 20 * pow(100, random_share());
+    Scale drawn = {"random", .rate = random_rate()};
+    drawn.count = drawn.lower_count = 1 + random_below(12);
+    drawn.pitches[0] = 20 * pow(100, random_share());
     for (int note = 1; note < drawn.count; note++)
-      pitches[note] = pitches[note - 1] * exp2(pow(300, -random_share()));
+      drawn.pitches[note] = drawn.pitches[note - 1] * exp2(pow(300, -random_share()));
+
+    set_up(drawn);
+    check_report();
     notes += drawn.count;
-    unreachable += check_report();
+    unreachable += tuning.unreachable_count;
   }
 
   EXPECT(0 < unreachable && unreachable < notes / 3, "%d of %d are out of reach", unreachable, notes);
 }
 
-static reed_Tuning tuning_of(const double *notes, int count) {
-  reed_TuningOrProblem tuning = reed_Voice_set_up(&voice, scale->rate, (reed_F64Slice){notes, count});
-  if (tuning.kind != reed_TuningOrProblem_ok) abort();
-  return tuning.ok;
-}
-
-// Moves one note of the scale from where it is to a pitch that's out of reach, closing in on the
-// edge between them. On either side of the edge, it mustn't cost any other note its place.
-static void check_edge_of_reach(int moved, double beyond) {
-  double within = pitches[moved], start = within;
+// Moves one note of a scale from where it is to a pitch that's out of reach, closing in on the edge
+// between them. On either side of the edge, it mustn't cost any other note its place.
+static void check_edge_of_reach(Scale probed, int moved, double beyond) {
+  double within = probed.pitches[moved], start = within;
   for (int probe = 0; probe < 14; probe++) {
-    pitches[moved] = sqrt(within * beyond);
-    reed_Tuning tuning = tuning_of(pitches, scale->count);
-    bool is_reached = tuning.notes.data[moved].kind == reed_Note_in_tune;
-    int lost = (int)tuning.unreachable_count - !is_reached;
-    EXPECT(lost == 0, "%.2f Hz at %d costs %d other notes their places", pitches[moved], scale->rate, lost);
-    if (is_reached) within = pitches[moved];
-    else beyond = pitches[moved];
+    double hz = probed.pitches[moved] = sqrt(within * beyond);
+    set_up(probed);
+    int lost = (int)tuning.unreachable_count - !is_reached(moved);
+    EXPECT(lost == 0, "%.2f Hz at %d costs %d other notes their places", hz, scale.rate, lost);
+    if (is_reached(moved)) within = hz;
+    else beyond = hz;
   }
 
-  EXPECT(within != start, "%.2f Hz at %d is at the edge already", start, scale->rate);
-  pitches[moved] = start;
+  EXPECT(within != start, "%.2f Hz at %d is at the edge already", start, scale.rate);
 }
 
 // Draws scales whose notes are all within reach, and makes one too high, too close and too low.
 static void check_edges_of_reach(int trials) {
-  static Scale drawn = {.name = "edge of reach"};
-  scale = &drawn;
   for (int trial = 0; trial < trials; trial++) {
-    drawn.rate = (int)(32000 * pow(6, random_share()));
-    drawn.count = 2 + (int)(5 * random_share());
-    int top = drawn.count - 1, crowded = 1 + (int)(top * random_share());
-    pitches[top] = 7000 / pow(2, random_share());
-    for (int note = top; note > 0; note--) pitches[note - 1] = pitches[note] / (1.3 + random_share());
+    Scale drawn = {"edge of reach", .rate = (int)(32000 * pow(6, random_share()))};
+    drawn.count = drawn.lower_count = 2 + random_below(5);
+    int top = drawn.count - 1, crowded = 1 + random_below(top);
+    drawn.pitches[top] = 7000 / pow(2, random_share());
+    for (int note = top; note > 0; note--) drawn.pitches[note - 1] = drawn.pitches[note] / (1.3 + random_share());
 
-    check_edge_of_reach(top, 30000);
-    check_edge_of_reach(crowded, pitches[crowded - 1]);
+    check_edge_of_reach(drawn, top, 30000);
+    check_edge_of_reach(drawn, crowded, drawn.pitches[crowded - 1]);
 
     // Low notes are slow to set up.
-    if (trial % 50 == 0) check_edge_of_reach(0, 10);
+    if (trial % 50 == 0) check_edge_of_reach(drawn, 0, 10);
   }
 }
 
 // A note may only be given up if it really can't be played along with the notes that were reached.
 static void check_none_is_lost_needlessly(void) {
-  reed_Tuning tuning = tuning_of(pitches, scale->count);
-  for (int lost = 0; lost < scale->count; lost++) {
-    if (tuning.notes.data[lost].kind == reed_Note_in_tune) continue;
+  for (int lost = 0; lost < scale.count; lost++) {
+    if (is_reached(lost)) continue;
 
-    double others[reed_max_notes];
-    int count = 0;
-    for (int note = 0; note < scale->count; note++)
-      if (note == lost || tuning.notes.data[note].kind == reed_Note_in_tune) others[count++] = pitches[note];
-    EXPECT(tuning_of(others, count).unreachable_count > 0, "%.2f Hz at %d could have been reached",
-           pitches[lost], scale->rate);
+    Scale fewer = {scale.name, .rate = scale.rate};
+    for (int note = 0; note < scale.count; note++)
+      if (note == lost || is_reached(note)) fewer.pitches[fewer.count++] = scale.pitches[note];
+    fewer.lower_count = fewer.count;
+    EXPECT(tuning_of(fewer).unreachable_count > 0, "%.2f Hz at %d could have been reached", scale.pitches[lost],
+           scale.rate);
   }
 }
 
 // Draws scales in which each note has barely enough room above the last, or half of that.
 static void check_crowded_scales(int trials) {
-  static Scale drawn = {.name = "crowded"};
-  scale = &drawn;
   for (int trial = 0; trial < trials; trial++) {
-    drawn.rate = trial % 2 ? 48000 : 96000;
-    drawn.count = 3 + (int)(5 * random_share());
-    pitches[0] = 800 * pow(5, random_share());
+    Scale drawn = {"crowded", .rate = trial % 2 ? 48000 : 96000};
+    drawn.count = drawn.lower_count = 3 + random_below(5);
+    drawn.pitches[0] = 800 * pow(5, random_share());
     for (int note = 1; note < drawn.count; note++) {
       // At these rates, two notes' cycles have to differ by about 22 microseconds.
       double gap = (21e-6 + 2e-6 * random_share()) / (random_share() < 0.2 ? 2 : 1);
-      pitches[note] = 1 / (1 / pitches[note - 1] - gap);
+      drawn.pitches[note] = 1 / (1 / drawn.pitches[note - 1] - gap);
     }
 
+    set_up(drawn);
     check_none_is_lost_needlessly();
   }
 }
@@ -287,56 +277,55 @@ static double least_gap(int rate) { return 2 * 1.05 / (rate * ceil(88200.0 / rat
 
 // A note may only be lost if it's too close to the nearest reached note below it. Within 3% of the
 // limit, it may go either way.
-static void check_lost_notes_are_crowded(reed_Tuning tuning) {
-  for (int note = 0, below = -1; note < scale->count; note++) {
+static void check_lost_notes_are_crowded(void) {
+  for (int note = 0, below = -1; note < scale.count; note++) {
     reed_Note report = tuning.notes.data[note];
     if (report.kind == reed_Note_in_tune) {
       below = note;
       continue;
     }
 
-    double room = below < 0 ? INFINITY : (1 / pitches[below] - 1 / pitches[note]) / least_gap(scale->rate);
+    double room = below < 0 ? INFINITY : (1 / scale.pitches[below] - 1 / scale.pitches[note]) / least_gap(scale.rate);
     EXPECT(report.unreachable == reed_Reason_too_close && room < 1.03,
-           "%.2f Hz at %d is lost, with %.2f times the room that it needs", pitches[note], scale->rate, room);
+           "%.2f Hz at %d is lost, with %.2f times the room that it needs", scale.pitches[note], scale.rate, room);
   }
 }
 
 // Draws scales in which most steps are so near the limit that tuning the other notes can tip them
 // either way, and the rest are well under it.
 static void check_scales_at_the_limit(int trials) {
-  static Scale drawn = {.name = "at the limit"};
-  scale = &drawn;
   for (int trial = 0; trial < trials; trial++) {
-    drawn.rate = trial % 3 == 0 ? 44100 : trial % 3 == 1 ? 48000 : (int)(16000 * pow(12, random_share()));
-    drawn.count = 10 + random_below(15);
-    pitches[0] = random_between(400, 1000);
+    int rate = trial % 3 == 0 ? 44100 : trial % 3 == 1 ? 48000 : (int)(16000 * pow(12, random_share()));
+    Scale drawn = {"at the limit", .rate = rate};
+    drawn.count = drawn.lower_count = 10 + random_below(15);
+    drawn.pitches[0] = random_between(400, 1000);
     for (int note = 1; note < drawn.count; note++) {
       double share = random_below(3) ? random_between(1, 1.005) : random_between(0.3, 1);
-      pitches[note] = 1 / (1 / pitches[note - 1] - share * least_gap(drawn.rate));
+      drawn.pitches[note] = 1 / (1 / drawn.pitches[note - 1] - share * least_gap(rate));
     }
 
+    set_up(drawn);
     check_report();
-    check_lost_notes_are_crowded(last_tuning);
+    check_lost_notes_are_crowded();
   }
 }
 
 // A high note is drawn to a pitch whose cycle is a whole number of the model's steps, of which there
 // are two in a sample at these rates. The pitches around each such one have to be reached too.
 static void check_sticky_pitches(int rate) {
-  static Scale single = {.name = "sticky", .count = 1};
-  scale = &single;
   for (int steps = 10; steps <= 24; steps++) {
     for (double cents = -4; cents <= 4; cents += 0.25) {
       double hz = 2.0 * rate / steps * exp2(cents / 1200);
-      reed_TuningOrProblem tuning = reed_Voice_set_up(&voice, rate, (reed_F64Slice){&hz, 1});
-      EXPECT(tuning.kind == reed_TuningOrProblem_ok && tuning.ok.unreachable_count == 0,
-             "%.2f Hz at %d is given up", hz, rate);
+      set_up((Scale){"sticky", rate, .count = 1, .lower_count = 1, .pitches = {hz}});
+      EXPECT(tuning.unreachable_count == 0, "%.2f Hz at %d is given up", hz, rate);
     }
   }
 }
 
-static void check_scale(void) {
-  for (int note = 0; note < scale->count; note++) {
+static void check_scale(Pattern pattern) {
+  set_up(scale_of(pattern));
+  check_all_in_tune();
+  for (int note = 0; note < scale.count; note++) {
     check_tuning_and_swell(note);
     if (open_holes(note) > 0) check_bend(note);
     check_dying_away(note);
@@ -350,24 +339,18 @@ static void check_scale(void) {
 }
 
 static void check_rules(void) {
-  for (size_t i = 0; i < sizeof scales / sizeof *scales; i++) {
-    use_scale(&scales[i]);
-    check_scale();
-  }
+  for (int i = 0; i < COUNT(plain_patterns); i++) check_scale(*plain_patterns[i]);
 }
 
 static void check_rules_with_a_key(void) {
-  for (size_t i = 0; i < sizeof keyed_scales / sizeof *keyed_scales; i++) {
-    use_keyed_scale(&keyed_scales[i].scale, keyed_scales[i].lower_count);
-    check_scale();
-  }
+  for (int i = 0; i < COUNT(keyed_patterns); i++) check_scale(*keyed_patterns[i]);
 }
 
 static void check_limits(void) {
   check_random_scales();
 
-  static const Scale largest = {"largest", reed_max_sample_rate, reed_max_notes, 25.5, {1}};
-  use_scale(&largest);
+  set_up(scale_of((Pattern){"largest", reed_max_sample_rate, reed_max_notes, reed_max_notes, 25.5, {1}}));
+  check_all_in_tune();
   check_wild_readings();
 
   check_sticky_pitches(44100);

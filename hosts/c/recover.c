@@ -4,7 +4,7 @@
 #include "studio.h"
 
 // A note has this many seconds to come back.
-static double recovery_time(int note) { return 0.1 + 70 / pitches[note]; }
+static double recovery_time(int note) { return 0.1 + 70 / scale.pitches[note]; }
 
 // What a note's clean readings give from a new breath.
 typedef struct { int note; reed_Controls controls; double hz, peak, corner; } Fresh;
@@ -14,8 +14,8 @@ static Fresh fresh_note(int note, float breath, float lip) {
   fresh.controls.lip = lip;
   voice = at_rest;
   play(fresh.controls, recovery_time(note));
-  play(fresh.controls, 0.03 + 14 / pitches[note]);
-  fresh.hz = pitches[note] * exp2(cents_above(pitches[note]) / 1200);
+  play(fresh.controls, 0.03 + 14 / scale.pitches[note]);
+  fresh.hz = scale.pitches[note] * exp2(cents_above(scale.pitches[note]) / 1200);
   fresh.peak = peak(), fresh.corner = sharpness();
   return fresh;
 }
@@ -27,7 +27,7 @@ static void check_stays(Fresh fresh) {
     double cents = cents_above(fresh.hz), decibels = 20 * log10(peak() / fresh.peak);
     bool is_back = fabs(cents) <= 10 && fabs(decibels) <= 1;
     EXPECT(is_back, "note %d, %.2f Hz at %d, is %.1f cents and %.1f dB off at breath %.2f and lip %.2f", fresh.note,
-           fresh.hz, scale->rate, cents, decibels, fresh.controls.breath, fresh.controls.lip);
+           fresh.hz, scale.rate, cents, decibels, fresh.controls.breath, fresh.controls.lip);
     if (!is_back) return;
   }
 }
@@ -37,12 +37,11 @@ static void check_comes_back(Fresh fresh) {
   check_stays(fresh);
 }
 
-// Sets up equal steps from 146.83 Hz, rounded to 0.01 Hz.
-static void use_equal_steps(int in_octave, int count, int lower_notes) {
-  static Scale equal = {.name = "equal steps", .rate = 48000};
-  scale = &equal, equal.count = count, lower_count = lower_notes;
-  for (int note = 0; note < count; note++) pitches[note] = round(14683 * exp2((double)note / in_octave)) / 100;
-  EXPECT(check_report() == 0, "some notes are out of reach");
+// Returns equal steps from 146.83 Hz, rounded to 0.01 Hz.
+static Scale equal_steps(int in_octave, int count, int lower_count) {
+  Scale equal = {"equal steps", 48000, count, .lower_count = lower_count};
+  for (int note = 0; note < count; note++) equal.pitches[note] = round(14683 * exp2((double)note / in_octave)) / 100;
+  return equal;
 }
 
 // Lets a finger slip under the lowest note.
@@ -63,7 +62,7 @@ static void check_slips(int hole) {
 }
 
 static void check_slur_from_the_top(float lip) {
-  Fresh top = fresh_note(scale->count - 1, 0.5, lip), bottom = fresh_note(0, 0.5, lip);
+  Fresh top = fresh_note(scale.count - 1, 0.5, lip), bottom = fresh_note(0, 0.5, lip);
   voice = at_rest;
   play(top.controls, 0.499);
   play(top.controls, 0.001);
@@ -108,19 +107,20 @@ static void check_level(int note, float breath, double expected) {
 // Where every hole is as close as holes can be, even a new breath may start on an overtone. That
 // mustn't cost a note its place, and setup has to tune the pitch that it settles on.
 static void check_squeaky_start(void) {
-  static const Scale crowded = {.name = "squeaky start", .rate = 48000, .count = 48};
-  scale = &crowded, lower_count = 0;
-  for (int note = 0; note < crowded.count; note++) pitches[note] = 1 / (1 / 780.0 - 22.7e-6 * note);
+  Scale crowded = {"squeaky start", 48000, .count = 48, .lower_count = 48};
+  for (int note = 0; note < crowded.count; note++) crowded.pitches[note] = 1 / (1 / 780.0 - 22.7e-6 * note);
+  set_up(crowded);
   check_report();
   for (int note = 0; note < 8; note++) {
-    double cents = 1200 * log2(fresh_note(note, 0.5, 0.5).hz / pitches[note]);
+    double cents = 1200 * log2(fresh_note(note, 0.5, 0.5).hz / scale.pitches[note]);
     EXPECT(fabs(cents) < 0.3, "note %d settles %.2f cents off", note, cents);
   }
 }
 
 // Only a clean fingering gets its note back, so a leak's squeak lasts for as long as the leak.
 static void check_squeak_of_a_leak(void) {
-  use_scale(&scales[1]);
+  set_up(scale_of(chromatic));
+  check_all_in_tune();
   reed_Controls sealed = fingering(0, 0.5), leaking = sealed;
   leaking.covers.data[23] = 0.93;
   voice = at_rest;
@@ -138,7 +138,8 @@ static void check_squeak_of_a_leak(void) {
 }
 
 static void check_cases(void) {
-  use_equal_steps(31, 63, 0);
+  set_up(equal_steps(31, 63, 63));
+  check_all_in_tune();
   EXPECT(fabs(fresh_note(0, 0.5, 0).hz - 146.05) < 0.1, "a slack lip doesn't give 146.05 Hz");
   check_level(0, 0.2, 0.064);
   check_level(0, 1, 0.354);
@@ -147,13 +148,17 @@ static void check_cases(void) {
   check_leaving_a_squeak(48, 12);
   check_leaving_a_squeak(48, 62);
 
-  use_equal_steps(24, 49, 0);
+  set_up(equal_steps(24, 49, 49));
+  check_all_in_tune();
   check_slips(37);
-  use_equal_steps(24, 64, 38);
+
+  set_up(equal_steps(24, 64, 38));
+  check_all_in_tune();
   check_slips(36);
   check_leaving_a_squeak(36, 63);
 
-  use_equal_steps(24, 64, 0);
+  set_up(equal_steps(24, 64, 64));
+  check_all_in_tune();
   for (float lip = 0; lip <= 1; lip += 0.5) check_slur_from_the_top(lip);
 
   check_squeaky_start();
@@ -166,30 +171,31 @@ static float random_reading(double low, double high) {
 }
 
 // Draws from two notes to the most, with steps that are even, uneven or as close as holes can be.
-static void draw_scale(void) {
-  static Scale drawn = {.name = "random"};
-  scale = &drawn;
-  drawn.rate = random_below(2) ? 48000 : (int)(reed_min_sample_rate * pow(24, random_share()));
+static Scale draw_scale(void) {
+  Scale drawn = {"random", .rate = random_below(2) ? 48000 : random_rate()};
   drawn.count = random_below(3) ? reed_max_notes - random_below(24) : 2 + random_below(40);
-  lower_count = random_below(3) ? 0 : (drawn.count + 1) / 2 + random_below(1 + drawn.count / 3);
+  bool is_keyed = random_below(3) == 0;
+  drawn.lower_count = is_keyed ? (drawn.count + 1) / 2 + random_below(1 + drawn.count / 3) : drawn.count;
 
   // The upper notes have to start above the lower ones, so a keyed bore spans under a twelfth.
-  int vents = lower_count ? lower_count : drawn.count, manner = random_below(3);
-  double span = lower_count ? random_between(2, 2.9) : 2.5 * pow(10, random_share() * random_share());
-  pitches[0] = manner == 2 ? 600 / random_between(0.8, 1.5) : 50 * pow(12, random_share());
+  int vents = drawn.lower_count, manner = random_below(3);
+  double span = is_keyed ? random_between(2, 2.9) : 2.5 * pow(10, random_share() * random_share());
+  drawn.pitches[0] = manner == 2 ? 600 / random_between(0.8, 1.5) : 50 * pow(12, random_share());
   for (int note = 1; note < drawn.count; note++) {
-    double hz = is_upper(note) ? 3 * pitches[open_holes(note)]
-              : manner == 2    ? 1 / fmax(1 / pitches[note - 1] - 24.2e-6, 1e-4)
-                               : pitches[note - 1] * pow(span, random_between(1 - 0.7 * manner, 1) / vents);
-    pitches[note] = fmax(hz, 1.001 * pitches[note - 1]);
+    double below = drawn.pitches[note - 1];
+    double hz = note >= vents ? 3 * drawn.pitches[note - vents]
+              : manner == 2   ? 1 / fmax(1 / below - 24.2e-6, 1e-4)
+                              : below * pow(span, random_between(1 - 0.7 * manner, 1) / vents);
+    drawn.pitches[note] = fmax(hz, 1.001 * below);
   }
+  return drawn;
 }
 
 // Returns the first note from about this one's third or fifth harmonic, or else its register's top.
 static int note_near_overtone(int note) {
-  int top = lower_count && !is_upper(note) ? lower_count - 1 : scale->count - 1, other = note;
-  double hz = pitches[note] * (random_below(4) ? 3 : 5) * random_between(0.85, 1.15);
-  while (other < top && pitches[other] < hz) other++;
+  int top = is_upper(note) ? scale.count - 1 : scale.lower_count - 1, other = note;
+  double hz = scale.pitches[note] * (random_below(4) ? 3 : 5) * random_between(0.85, 1.15);
+  while (other < top && scale.pitches[other] < hz) other++;
   return other;
 }
 
@@ -210,7 +216,7 @@ static void play_mishap(Fresh fresh) {
     controls.covers = fingering(other, 0).covers;
     break;
   case cross:
-    for (int i = 0; i < 3; i++) controls.covers.data[random_below(scale->count - 1)] = random_below(2);
+    for (int i = 0; i < 3; i++) controls.covers.data[random_below(scale.count - 1)] = random_below(2);
     break;
   case other_register:
     controls.key = !controls.key;
@@ -235,16 +241,16 @@ static reed_Controls barely_clean(reed_Controls controls) {
 
 // Whatever she played before, any note that's in reach comes back, at any lip and breath.
 static void check_random_scale(void) {
-  draw_scale();
+  set_up(draw_scale());
   check_report();
   for (int trial = 0; trial < 24; trial++) {
     // The lowest notes of each register have the most holes above them.
-    int note = (int)(scale->count * pow(random_share(), 4));
-    if (lower_count && trial % 4 == 0) note = (note + lower_count) % scale->count;
-    if (last_tuning.notes.data[note].kind != reed_Note_in_tune) continue;
+    int note = (int)(scale.count * pow(random_share(), 4));
+    if (has_registers() && trial % 4 == 0) note = (note + scale.lower_count) % scale.count;
+    if (!is_reached(note)) continue;
 
     // From about 8.5 kHz, a soft breath may not speak.
-    Fresh fresh = fresh_note(note, random_reading(pitches[note] < 8000 ? 0.2 : 0.5, 1), random_reading(0, 1));
+    Fresh fresh = fresh_note(note, random_reading(scale.pitches[note] < 8000 ? 0.2 : 0.5, 1), random_reading(0, 1));
 
     if (random_below(2)) voice = at_rest;
     for (int mishaps = 1 + random_below(2); mishaps > 0; mishaps--) play_mishap(fresh);

@@ -1,41 +1,21 @@
-// What the C tests share: some scales, a voice to play them on, and ways to measure its sound. Pitch
-// is measured by matching the waveform with itself, which isn't how the library's tuner does it.
+// What the C tests share: a voice to play a scale on, and ways to measure its sound. Pitch is
+// measured by matching the waveform with itself, which isn't how the library's tuner does it.
 
-#include "reed.h"
-#include <math.h>
+#pragma once
+#include "scales.h"
 #include <stdio.h>
 #include <stdlib.h>
 #include <string.h>
 
-typedef struct { const char *name; int rate, count; double lowest_hz, semitones[12]; } Scale;
+// The instrument under test, which `set_up` makes: its scale, setup's report, and the voice as setup
+// left it.
+static Scale scale;
+static reed_Tuning tuning;
+static reed_Voice at_rest;
 
-// The steps between a scale's notes repeat, up to the first 0.
-static const Scale scales[] = {
-  {"major", 44100, 8, 261.63, {2, 2, 1, 2, 2, 2, 1}},
-  {"two chromatic octaves", 48000, 25, 146.83, {1}},
-  {"bass pentatonic", 16000, 6, 32.70, {3, 2, 2, 3, 2}},
-  {"piccolo", 192000, 8, 1174.66, {2, 1, 2, 2, 1, 2, 2}},
-  {"quarter tones", 8000, 9, 392.00, {1.5, 0.5, 2, 1.5}},
-  {"wide leaps", 22050, 6, 110.00, {12, 1, 6, 5, 12}},
-};
+// The voice that's played. A check starts from rest by copying `at_rest` here.
+static reed_Voice voice;
 
-// Scales for the register key, each with the size of its lower register.
-typedef struct { Scale scale; int lower_count; } KeyedScale;
-
-static const KeyedScale keyed_scales[] = {
-  {{"clarinet", 48000, 38, 146.83, {1}}, 19},
-  {{"three octaves of D major", 48000, 22, 146.83, {2, 2, 1, 2, 2, 2, 1}}, 11},
-  {{"bass minor", 44100, 22, 55.00, {2, 1, 2, 2, 1, 3, 1}}, 11},
-  {{"high leaps", 16000, 6, 660.00, {7, 5, 7}}, 3},
-  {{"the longest bore", 192000, 4, 25.50, {12, 8.2, 9.7}}, 2},
-};
-
-static const Scale *scale;
-static int lower_count;  // This is 0 for a scale with no registers.
-static bool is_key_held;
-static double pitches[reed_max_notes];
-static reed_Voice at_rest, voice;
-static reed_Tuning last_tuning;  // What setup said of `at_rest`.
 static int failures;
 
 // What was played last.
@@ -46,15 +26,15 @@ static int sound_size;
   do { \
     if (condition) break; \
     failures++; \
-    printf("%s, line %d: ", scale->name, __LINE__); \
+    printf("%s, line %d: ", scale.name, __LINE__); \
     printf(__VA_ARGS__); \
     putchar('\n'); \
   } while (0)
 
 // Adds to the recording.
 static inline void play_on(reed_Controls controls, double seconds) {
-  int end = sound_size + (int)ceil(seconds * scale->rate);
-  if (end > (int)(sizeof sound / sizeof *sound)) abort();
+  int end = sound_size + (int)ceil(seconds * scale.rate);
+  if (end > COUNT(sound)) abort();
   while (sound_size < end) {
     size_t size = end - sound_size < 64 ? end - sound_size : 64;
     reed_Voice_render(&voice, &controls, (reed_MutableF32Slice){sound + sound_size, size});
@@ -68,13 +48,15 @@ static inline void play(reed_Controls controls, double seconds) {
   play_on(controls, seconds);
 }
 
-static inline bool is_upper(int note) { return lower_count > 0 && note >= lower_count; }
+static inline bool has_registers(void) { return scale.lower_count < scale.count; }
+
+static inline bool is_upper(int note) { return note >= scale.lower_count; }
 
 // Returns how many holes are open for a note, which for an upper one is its partner's number.
-static inline int open_holes(int note) { return is_upper(note) ? note - lower_count : note; }
+static inline int open_holes(int note) { return is_upper(note) ? note - scale.lower_count : note; }
 
 static inline reed_Controls fingering(int note, float breath) {
-  reed_Controls controls = {.breath = breath, .lip = 0.5, .key = is_key_held || is_upper(note)};
+  reed_Controls controls = {.breath = breath, .lip = 0.5, .key = scale.is_key_held || is_upper(note)};
   for (int hole = open_holes(note); hole < reed_max_holes; hole++) controls.covers.data[hole] = 1;
   return controls;
 }
@@ -113,7 +95,7 @@ static inline double mismatch(int lag) {
 
 // Returns how far the sound is above `hz`, or NaN if it isn't a tone within a few semitones of that.
 static inline double cents_above(double hz) {
-  double period = scale->rate / hz;
+  double period = scale.rate / hz;
 
   // A squeak on a harmonic would repeat at this period too, so rule that out. A short lag can be
   // rounded down so far that even a pure tone's mismatch is under 0.3.
@@ -138,7 +120,7 @@ static inline double cents_above(double hz) {
     if (!(fabs(shift) <= 1 && middle - shift * (before - after) / 4 < 0.2)) return NAN;
     period = (best + shift) / periods;
   }
-  return 1200 * log2(scale->rate / period / hz);
+  return 1200 * log2(scale.rate / period / hz);
 }
 
 // Returns the size of the sound's sharpest corner. A click is a far sharper one than a tone has.
@@ -158,56 +140,65 @@ static inline int random_below(int limit) { return (int)(random_share() * limit)
 
 static inline double random_between(double low, double high) { return low + random_share() * (high - low); }
 
+// Draws a sample rate, with each octave of the range as likely as another.
+static inline int random_rate(void) { return (int)(reed_min_sample_rate * pow(24, random_share())); }
+
 // Once the breath stops, a note has this many seconds to fall by 60 dB.
-static inline double dying_time(void) { return 0.052 + 11 / pitches[0]; }
+static inline double dying_time(void) { return 0.052 + 11 / scale.pitches[0]; }
 
 // listen.c, fingers.c and key.c can be run with the volume up, by putting its decibels in VOLUME.
 static inline double chosen_volume(void) { return getenv("VOLUME") ? atof(getenv("VOLUME")) : 0; }
 
-// Sets up a scale that may be partly out of reach, and checks the report against the sound. Returns
-// how many notes were out of reach.
-static inline int check_report(void) {
+// Sets a voice up, by the call that firmware would use for this scale.
+static inline reed_Tuning set_up_voice(reed_Voice *target, Scale chosen) {
+  reed_F64Slice notes = {chosen.pitches, chosen.count};
+  reed_TuningOrProblem result = chosen.lower_count < chosen.count
+    ? reed_Voice_set_up_registers(target, chosen.rate, notes, chosen.lower_count)
+    : reed_Voice_set_up(target, chosen.rate, notes);
+  if (result.kind != reed_TuningOrProblem_ok) abort();
+  return result.ok;
+}
+
+// Makes the instrument that the checks play from here on.
+static inline void set_up(Scale chosen) {
   reed_Voice_new(&at_rest);
   if (chosen_volume() != 0 && !reed_Voice_set_volume(&at_rest, chosen_volume())) abort();
-  reed_F64Slice notes = {pitches, scale->count};
-  reed_TuningOrProblem tuning = lower_count
-    ? reed_Voice_set_up_registers(&at_rest, scale->rate, notes, lower_count)
-    : reed_Voice_set_up(&at_rest, scale->rate, notes);
-  if (tuning.kind != reed_TuningOrProblem_ok) abort();
-  last_tuning = tuning.ok;
+  scale = chosen;
+  tuning = set_up_voice(&at_rest, scale);
+}
 
+// Returns setup's report for some other scale, and leaves the instrument under test alone.
+static inline reed_Tuning tuning_of(Scale other) {
+  static reed_Voice spare_voice;
+  reed_Voice_new(&spare_voice);
+  return set_up_voice(&spare_voice, other);
+}
+
+static inline bool is_reached(int note) { return tuning.notes.data[note].kind == reed_Note_in_tune; }
+
+// Checks setup's report against the sound, for a scale that may be partly out of reach.
+static inline void check_report(void) {
   int unreachable = 0;
-  for (int note = 0; note < scale->count; note++) {
-    reed_Note report = tuning.ok.notes.data[note];
+  for (int note = 0; note < scale.count; note++) {
+    reed_Note report = tuning.notes.data[note];
     if (report.kind == reed_Note_unreachable) {
       unreachable++;
       continue;
     }
 
     voice = at_rest;
-    hold(fingering(note, 0.5), pitches[note]);
-    double cents = cents_above(pitches[note]);
+    hold(fingering(note, 0.5), scale.pitches[note]);
+    double cents = cents_above(scale.pitches[note]);
     EXPECT(report.kind == reed_Note_in_tune && fabs(cents) <= 2 && fabs(cents - report.in_tune.cents) < 1,
-           "%.2f Hz at %d is %.2f cents off", pitches[note], scale->rate, cents);
-    EXPECT(fabs(1200 * log2(report.in_tune.hz / pitches[note]) - report.in_tune.cents) < 1e-9,
-           "%.2f Hz is reported as %.2f", pitches[note], report.in_tune.hz);
+           "%.2f Hz at %d is %.2f cents off", scale.pitches[note], scale.rate, cents);
+    EXPECT(fabs(1200 * log2(report.in_tune.hz / scale.pitches[note]) - report.in_tune.cents) < 1e-9,
+           "%.2f Hz is reported as %.2f", scale.pitches[note], report.in_tune.hz);
   }
 
-  EXPECT(tuning.ok.unreachable_count == unreachable, "the count is wrong");
-  return unreachable;
+  EXPECT(tuning.unreachable_count == unreachable, "the count is wrong");
 }
 
-static inline void use_keyed_scale(const Scale *chosen, int lower_notes) {
-  scale = chosen;
-  lower_count = lower_notes;
-  is_key_held = false;
-  pitches[0] = scale->lowest_hz;
-  for (int note = 1, step = 0; note < scale->count; note++, step++) {
-    if (scale->semitones[step] == 0) step = 0;
-    pitches[note] = pitches[note - 1] * exp2(scale->semitones[step] / 12);
-  }
-
-  EXPECT(check_report() == 0, "some notes are out of reach");
+static inline void check_all_in_tune(void) {
+  check_report();
+  EXPECT(tuning.unreachable_count == 0, "some notes are out of reach");
 }
-
-static inline void use_scale(const Scale *chosen) { use_keyed_scale(chosen, 0); }

@@ -4,7 +4,7 @@
 #include "studio.h"
 
 static reed_Voice twin;
-static float twin_sound[sizeof sound / sizeof *sound];
+static float twin_sound[COUNT(sound)];
 
 static double decibels_of(double gain) { return 20 * log10(gain); }
 
@@ -22,8 +22,8 @@ static void play_both(reed_Controls controls, double seconds) {
 static void hold_both(int note, float breath, double decibels) {
   voice = twin = at_rest;
   set_volume(decibels);
-  play_both(fingering(note, breath), 0.1 + 40 / pitches[note]);
-  play_both(fingering(note, breath), 0.1 + 14 / pitches[note]);
+  play_both(fingering(note, breath), 0.1 + 40 / scale.pitches[note]);
+  play_both(fingering(note, breath), 0.1 + 14 / scale.pitches[note]);
 }
 
 // Each sample is the twin's at this volume, and so the tone and the pitch are the twin's too.
@@ -31,7 +31,7 @@ static void check_follows_twin(double decibels) {
   double gain = pow(10, decibels / 20);
   int strays = 0;
   for (int i = 0; i < sound_size; i++) strays += !(fabs(sound[i] - gain * twin_sound[i]) <= 1e-6 * fabs(sound[i]));
-  EXPECT(strays == 0 && peak() > 0, "%d samples at %d aren't %g dB from the twin's", strays, scale->rate, decibels);
+  EXPECT(strays == 0 && peak() > 0, "%d samples at %d aren't %g dB from the twin's", strays, scale.rate, decibels);
 }
 
 static void check_peak(int note, float breath, double decibels, double expected) {
@@ -66,33 +66,34 @@ static void check_refusals(void) {
   }
 }
 
-static void check_same_report(reed_TuningOrProblem ours, reed_TuningOrProblem twins) {
-  if (ours.kind != reed_TuningOrProblem_ok || twins.kind != reed_TuningOrProblem_ok) abort();
+// Sets up both voices, which have to give the same report.
+static void set_up_both(Scale chosen) {
+  reed_Tuning ours = set_up_voice(&voice, chosen), twins = set_up_voice(&twin, chosen);
   for (int note = 0; note < reed_max_notes; note++) {
-    reed_Note a = ours.ok.notes.data[note], b = twins.ok.notes.data[note];
+    reed_Note a = ours.notes.data[note], b = twins.notes.data[note];
     EXPECT(a.kind == b.kind && (a.kind != reed_Note_in_tune || !memcmp(&a.in_tune, &b.in_tune, sizeof a.in_tune)),
            "note %d's report isn't the twin's", note);
   }
 }
 
 static void check_through_setup(double decibels, float breath) {
-  reed_F64Slice notes = {pitches, scale->count}, two_notes = {(double[]){220, 246.94}, 2};
+  Scale two_notes = {"two notes", scale.rate, .count = 2, .lower_count = 2, .pitches = {220, 246.94}};
   reed_Voice_new(&voice);
   reed_Voice_new(&twin);
   set_volume(decibels);
   play_both(fingering(0, breath), 0.01);
   EXPECT(peak() == 0, "a voice sounds before it's set up");
 
-  check_same_report(reed_Voice_set_up_registers(&voice, scale->rate, notes, lower_count),
-                    reed_Voice_set_up_registers(&twin, scale->rate, notes, lower_count));
+  set_up_both(scale);
   play_both(fingering(0, breath), 0.3);
   check_follows_twin(decibels);
 
-  check_same_report(reed_Voice_set_up(&voice, scale->rate, two_notes), reed_Voice_set_up(&twin, scale->rate, two_notes));
+  set_up_both(two_notes);
   play_both(fingering(0, breath), 0.3);
   check_follows_twin(decibels);
 
-  EXPECT(reed_Voice_set_up(&voice, 7999, two_notes).kind == reed_TuningOrProblem_failed, "7,999 is accepted");
+  reed_TuningOrProblem refused = reed_Voice_set_up(&voice, 7999, (reed_F64Slice){two_notes.pitches, 2});
+  EXPECT(refused.kind == reed_TuningOrProblem_failed, "7,999 is accepted");
   play_both(fingering(0, breath), 0.3);
   check_follows_twin(decibels);
 }
@@ -104,11 +105,11 @@ typedef struct { int note; float breath; double peak, corner; } Held;
 static Held held_up_to(double most_decibels, int note, float breath) {
   Held held = {.note = note, .breath = breath};
   voice = at_rest;
-  hold(fingering(note, breath), pitches[note]);
+  hold(fingering(note, breath), scale.pitches[note]);
   for (double decibels = 0; decibels <= most_decibels; decibels += 3) {
     set_volume(decibels);
     play(fingering(note, breath), 0.1);
-    play(fingering(note, breath), 0.03 + 4 / pitches[note]);
+    play(fingering(note, breath), 0.03 + 4 / scale.pitches[note]);
     held.peak = fmax(held.peak, peak()), held.corner = fmax(held.corner, sharpness());
   }
   return held;
@@ -123,7 +124,7 @@ static void check_no_click(Held held) {
 static void check_change(Held held, double decibels) {
   // The recording starts before the change, so that a jump at that moment is in it.
   reed_Controls controls = fingering(held.note, held.breath);
-  play(controls, 0.001 + random_share() / pitches[held.note]);
+  play(controls, 0.001 + random_share() / scale.pitches[held.note]);
   set_volume(decibels);
   play_on(controls, 0.1);
   check_no_click(held);
@@ -139,7 +140,7 @@ static void check_shaken_volume(Held held) {
   double pause = 0.0001 * pow(300, random_share());
   bool is_from_end_to_end = random_below(2);
   play(controls, 0.001);
-  for (int turn = 0; sound_size < 0.3 * scale->rate; turn++) {
+  for (int turn = 0; sound_size < 0.3 * scale.rate; turn++) {
     set_volume(-40 + 52 * (is_from_end_to_end ? turn % 2 : random_share()));
     play_on(controls, pause);
   }
@@ -166,14 +167,15 @@ static void check_moving_volume(int note) {
 // Even the hardest breath is louder at each step up, and keeps its pitch and register.
 static void check_loud_note(int note) {
   hold_both(note, 1, 0);
-  double cents = cents_above(pitches[note]);
+  double cents = cents_above(scale.pitches[note]);
   for (double decibels = 3; decibels <= 12; decibels += 3) {
     double last_peak = peak(), last_power = power();
     hold_both(note, 1, decibels);
-    double gained = decibels_of(sqrt(power() / last_power)), drift = cents_above(pitches[note]) - cents;
+    double gained = decibels_of(sqrt(power() / last_power)), drift = cents_above(scale.pitches[note]) - cents;
     EXPECT(gained > 0 && last_peak < peak() && peak() < 0.75, "%.2f Hz gains %.2f dB and peaks at %.3f at %g dB",
-           pitches[note], gained, peak(), decibels);
-    EXPECT(fabs(drift) < 0.5, "%.2f Hz at %d moves by %.2f cents at %g dB", pitches[note], scale->rate, drift, decibels);
+           scale.pitches[note], gained, peak(), decibels);
+    EXPECT(fabs(drift) < 0.5, "%.2f Hz at %d moves by %.2f cents at %g dB", scale.pitches[note], scale.rate, drift,
+           decibels);
   }
 }
 
@@ -186,37 +188,41 @@ static void check_held_note(int note) {
   check_loud_note(note);
 }
 
-static void check_scale(void) {
-  for (int note = 0; note < scale->count; note++) {
+static void check_scale(Pattern pattern) {
+  set_up(scale_of(pattern));
+  check_all_in_tune();
+  for (int note = 0; note < scale.count; note++) {
     check_held_note(note);
     check_moving_volume(note);
   }
 }
 
 // The top notes of a wide scale are the loudest that a soft breath plays.
-static void check_random_scale(void) {
-  static Scale drawn = {.name = "random"};
-  scale = &drawn;
-  drawn.rate = (int)(reed_min_sample_rate * pow(24, random_share()));
-  lower_count = random_below(2) * (1 + random_below(3));
-  drawn.count = lower_count ? 2 * lower_count : 1 + random_below(4);
-  pitches[0] = 25 * pow(200, random_share());
+static Scale draw_scale(void) {
+  Scale drawn = {"random", .rate = random_rate()};
+  bool is_keyed = random_below(2);
+  int partners = 1 + random_below(3);
+  drawn.lower_count = is_keyed ? partners : 1 + random_below(4);
+  drawn.count = is_keyed ? 2 * partners : drawn.lower_count;
+  drawn.pitches[0] = 25 * pow(200, random_share());
   for (int note = 1; note < drawn.count; note++)
-    pitches[note] = is_upper(note) ? 3 * pitches[open_holes(note)]
-                                   : pitches[note - 1] * pow(lower_count ? 1.7 : 8, random_share());
+    drawn.pitches[note] = note >= drawn.lower_count ? 3 * drawn.pitches[note - partners]
+                                                    : drawn.pitches[note - 1] * pow(is_keyed ? 1.7 : 8, random_share());
+  return drawn;
+}
 
+static void check_random_scale(void) {
+  set_up(draw_scale());
   check_report();
-  reed_F64Slice notes = {pitches, drawn.count};
-  reed_Tuning tuning = reed_Voice_set_up_registers(&twin, drawn.rate, notes, lower_count ? lower_count : drawn.count).ok;
-  for (int note = 0; note < drawn.count; note++)
-    if (tuning.notes.data[note].kind == reed_Note_in_tune) check_held_note(note);
+  for (int note = 0; note < scale.count; note++)
+    if (is_reached(note)) check_held_note(note);
 }
 
 // Returns how strong one frequency is in the sound, through a Hann window.
 static double strength(double hz) {
   double real = 0, imaginary = 0;
   for (int i = 0; i < sound_size; i++) {
-    double sample = sound[i] * (1 - cos(2 * M_PI * i / sound_size)), angle = 2 * M_PI * hz * i / scale->rate;
+    double sample = sound[i] * (1 - cos(2 * M_PI * i / sound_size)), angle = 2 * M_PI * hz * i / scale.rate;
     real += sample * cos(angle), imaginary += sample * sin(angle);
   }
   return hypot(real, imaginary);
@@ -225,11 +231,12 @@ static double strength(double hz) {
 // Rounding a peak off makes harmonics that the sample rate can't carry, which fold back as stray
 // tones. README.md says how far under the note the strongest one below 16 kHz is.
 static void check_stray_tones(int rate, double expected) {
-  static Scale major;
-  major = keyed_scales[1].scale, major.rate = rate;
-  use_keyed_scale(&major, keyed_scales[1].lower_count);
+  Scale at_this_rate = scale_of(d_major);
+  at_this_rate.rate = rate;
+  set_up(at_this_rate);
+  check_all_in_tune();
   hold_both(21, 1, 12);
-  double hz = pitches[21] * exp2(cents_above(pitches[21]) / 1200), strongest = 0;
+  double hz = scale.pitches[21] * exp2(cents_above(scale.pitches[21]) / 1200), strongest = 0;
   for (int harmonic = rate / 2 / hz + 1; harmonic < 100; harmonic++) {
     double folded = fabs(remainder(harmonic * hz, rate));
     if (folded < 16000 && fabs(remainder(folded, hz)) > 30) strongest = fmax(strongest, strength(folded));
@@ -240,7 +247,8 @@ static void check_stray_tones(int rate, double expected) {
 }
 
 static void check_cases(void) {
-  use_keyed_scale(&keyed_scales[1].scale, keyed_scales[1].lower_count);
+  set_up(scale_of(d_major));
+  check_all_in_tune();
   check_levels();
   check_refusals();
   check_through_setup(-40, 0.5);
@@ -254,10 +262,9 @@ static void check_cases(void) {
 int main(int argc, char **argv) {
   if (argc == 2 && !strcmp(argv[1], "rules")) {
     check_cases();
-    for (size_t i = 0; i < sizeof scales / sizeof *scales; i++) use_scale(&scales[i]), check_scale();
+    for (int i = 0; i < COUNT(plain_patterns); i++) check_scale(*plain_patterns[i]);
   } else if (argc == 2 && !strcmp(argv[1], "keyed")) {
-    for (size_t i = 0; i < sizeof keyed_scales / sizeof *keyed_scales; i++)
-      use_keyed_scale(&keyed_scales[i].scale, keyed_scales[i].lower_count), check_scale();
+    for (int i = 0; i < COUNT(keyed_patterns); i++) check_scale(*keyed_patterns[i]);
   } else if (argc == 3 && !strcmp(argv[1], "scales") && atoi(argv[2]) > 0) {
     for (int trial = atoi(argv[2]); trial > 0; trial--) check_random_scale();
   } else {

@@ -1,5 +1,6 @@
 // Plays the built library as real hands would, and checks NOTES.md's rules from the sound alone.
 
+#include "clicks.h"
 #include "studio.h"
 
 // Holes that are far apart, or far above the note that's sounding, do things that others don't.
@@ -29,22 +30,12 @@ typedef struct {
   int low, high;
   float most_breath;
   reed_Controls controls;
-  // The most that a change of readings did to the sound in the next quarter of a millisecond.
-  double jolt;
+  double jolt;  // The largest so far.
 } Passage;
 
-// Moves on to new readings, and compares what follows with what would have, had they not changed.
 static void change_to(Passage *passage, reed_Controls controls, double seconds) {
-  static reed_Voice unchanged;
-  float expected[reed_max_sample_rate / 4000];
-  int start = sound_size, size = scale.rate / 4000;
-  unchanged = voice;
-  reed_Voice_render(&unchanged, &passage->controls, (reed_MutableF32Slice){expected, size});
-
+  passage->jolt = fmax(passage->jolt, change_readings(passage->controls, controls, seconds));
   passage->controls = controls;
-  play_on(controls, seconds);
-  for (int i = 0; i < size && start + i < sound_size; i++)
-    passage->jolt = fmax(passage->jolt, fabs(sound[start + i] - expected[i]));
 }
 
 static void move_finger(Passage *passage, int hole, float cover, double seconds) {
@@ -105,45 +96,34 @@ static void improvise(Passage *passage, int gestures) {
   }
 }
 
-// How loud and how sharp each note is when it's simply held, with the lip that makes it most so.
-typedef struct { float breath; double peaks[reed_max_notes], corners[reed_max_notes]; } HeldNotes;
-
-static HeldNotes held_notes(float breath) {
-  HeldNotes held = {.breath = breath};
-  for (int note = 0; note < scale.count; note++) {
-    reed_Controls controls = fingering(note, breath);
-    voice = at_rest;
-    for (controls.lip = 0; controls.lip <= 1; controls.lip += 0.5) {
-      hold(controls, scale.pitches[note]);
-      held.peaks[note] = fmax(held.peaks[note], peak());
-      held.corners[note] = fmax(held.corners[note], sharpness());
-    }
+// Holds a note with each lip, to find the loudest and the sharpest that it gets.
+static Held held_at_any_lip(int note, float breath) {
+  Held held = {0};
+  reed_Controls controls = fingering(note, breath);
+  voice = at_rest;
+  for (controls.lip = 0; controls.lip <= 1; controls.lip += 0.5) {
+    hold(controls, scale.pitches[note]);
+    held = most_of(held, as_held());
   }
   return held;
 }
 
 // Improvises from a held note, and leaves the voice sounding however the fingers happened to end.
-static Passage check_for_clicks(const HeldNotes *held, int holes) {
+static Passage check_for_clicks(const Held *each_note, float breath, int holes) {
   int low = random_below(scale.count - holes), high = low + holes;
-  double loudest = 0, sharpest = 0;
-  for (int note = low; note <= high; note++) {
-    loudest = fmax(loudest, held->peaks[note]);
-    sharpest = fmax(sharpest, held->corners[note]);
-  }
+  Held held = {0};
+  for (int note = low; note <= high; note++) held = most_of(held, each_note[note]);
 
-  Passage passage = {low, high, held->breath, fingering(low + random_below(holes + 1), held->breath), 0};
+  Passage passage = {low, high, breath, fingering(low + random_below(holes + 1), breath), 0};
   voice = at_rest;
   play(passage.controls, 0.1 + 20 / scale.pitches[low]);
   play(passage.controls, 0.001);
   improvise(&passage, 12);
   play_on(passage.controls, 0.03 + 8 / scale.pitches[low]);
 
-  // A soft note hardly beats the reed against the mouthpiece, so it has few corners of its own. In
-  // the bass, a gesture can make the reed beat for a cycle, with a corner like a half breath's.
-  double corner_limit = held->breath < 0.5 ? 2.5 : 1.5;
-  double jolt = passage.jolt / loudest, corner = sharpness() / sharpest, bump = peak() / loudest;
-  EXPECT(jolt < 0.01 && corner < corner_limit && bump < 1.3, "notes %d to %d click at breath %.2f: %.3f, %.2f, %.2f",
-         low, high, held->breath, jolt, corner, bump);
+  ClickBounds bounds = breath < 0.5 ? soft_untidy_bounds : untidy_bounds;
+  EXPECT_NO_CLICK(held, bounds, "a passage on notes %d to %d at breath %.2f", low, high, breath);
+  EXPECT_NO_JOLT(held, passage.jolt, "a passage on notes %d to %d at breath %.2f", low, high, breath);
   return passage;
 }
 
@@ -175,11 +155,12 @@ static void check_dying_away(Passage passage, double loud, bool is_fidgeting) {
 
 static void check_passages(float breath, int count) {
   static reed_Voice untidy;
-  HeldNotes held = held_notes(breath);
+  Held held[reed_max_notes];
+  for (int note = 0; note < scale.count; note++) held[note] = held_at_any_lip(note, breath);
   for (int trial = 0; trial < count; trial++) {
     // Most passages are narrow, since a high note's own corners could hide a click in a low one.
     int most_holes = trial % 3 ? fmin(3, scale.count - 1) : scale.count - 1;
-    Passage passage = check_for_clicks(&held, 1 + random_below(most_holes));
+    Passage passage = check_for_clicks(held, breath, 1 + random_below(most_holes));
     double loud = peak();
     untidy = voice;
     check_landing(passage.low + random_below(passage.high - passage.low + 1), breath);
@@ -202,9 +183,7 @@ static void check_leak(int note, int hole, float breath) {
   static const float covers[] = {0.94, 0.93, 0.9, 0.8, 0.5, 0};
   static reed_Voice leaking;
   double interval = 1200 * log2(scale.pitches[hole + 1] / scale.pitches[note]);
-  voice = at_rest;
-  hold(fingering(hole + 1, breath), scale.pitches[hole + 1]);
-  double upper_peak = peak();
+  double upper_peak = held_note(hole + 1, breath).peak;
 
   // A sensor that falls a little short isn't a leak.
   reed_Controls controls = fingering(note, breath);

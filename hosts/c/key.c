@@ -1,6 +1,7 @@
 // Plays the built library with a register key, and checks NOTES.md's rules for it from the sound
 // alone. listen.c and fingers.c check the rules that both registers share.
 
+#include "clicks.h"
 #include "studio.h"
 
 // A note has this many seconds to speak.
@@ -14,20 +15,6 @@ static void check_sounds(reed_Controls controls, double hz) {
          hz, scale.rate, cents, controls.breath);
 }
 
-// How loud and how sharp some notes are when they're simply held.
-typedef struct { double peak, corner; } Held;
-
-static void add_held(Held *held, int note, float breath) {
-  voice = at_rest;
-  hold(fingering(note, breath), scale.pitches[note]);
-  *held = (Held){fmax(held->peak, peak()), fmax(held->corner, sharpness())};
-}
-
-static void check_no_click(Held held, double most_bump, int note, float breath) {
-  double corner = sharpness() / held.corner, bump = peak() / held.peak;
-  EXPECT(corner < 1.5 && bump < most_bump, "note %d clicks at breath %.2f: %.2f, %.2f", note, breath, corner, bump);
-}
-
 // The key moves `lead` seconds before the fingers, or after them if that's negative.
 static void check_over_the_break(float breath, double lead) {
   static const int notes[] = {18, 19, 18, 37, 0, 19, 0};
@@ -36,9 +23,10 @@ static void check_over_the_break(float breath, double lead) {
   for (int i = 1; i < 7; i++) {
     // Unless the key and the fingers move together, she plays a third note on the way.
     int keyed = notes[lead > 0 ? i : i - 1], fingered = notes[lead < 0 ? i : i - 1];
-    add_held(&held[i], notes[i - 1], breath);
-    add_held(&held[i], open_holes(fingered) + is_upper(keyed) * scale.lower_count, breath);
-    add_held(&held[i], notes[i], breath);
+    int on_the_way = open_holes(fingered) + is_upper(keyed) * scale.lower_count;
+    held[i] = held_note(notes[i - 1], breath);
+    held[i] = most_of(held[i], held_note(on_the_way, breath));
+    held[i] = most_of(held[i], held_note(notes[i], breath));
   }
 
   voice = at_rest;
@@ -51,7 +39,7 @@ static void check_over_the_break(float breath, double lead) {
     play(from, 0.001);
     play_on(between, fabs(lead));
     play_on(to, 0.35);
-    check_no_click(held[i], 1.2, notes[i], breath);
+    EXPECT_NO_CLICK(held[i], slur_bounds, "%d to %d at breath %.2f", notes[i - 1], notes[i], breath);
     check_sounds(to, hz[i]);
   }
 }
@@ -120,17 +108,14 @@ static void check_clarinet(void) {
 }
 
 static void check_level(int note) {
-  Held upper = {0}, partner = {0};
-  add_held(&upper, note, 0.5);
-  add_held(&partner, open_holes(note), 0.5);
+  Held upper = held_note(note, 0.5), partner = held_note(open_holes(note), 0.5);
   double decibels = 20 * log10(upper.peak / partner.peak);
   EXPECT(fabs(decibels) <= 6, "%.2f Hz at %d is %.1f dB from its partner", scale.pitches[note], scale.rate, decibels);
 }
 
 // Starts a note from rest, and by a slur from its partner and from some other note.
 static void check_speaking(int note, float breath) {
-  Held held = {0};
-  add_held(&held, note, breath);
+  Held held = held_note(note, breath);
   for (int start = 0; start < 3; start++) {
     int from = start == 1 ? open_holes(note) : random_below(scale.count);
     voice = at_rest;
@@ -175,41 +160,32 @@ static void check_playable(int note) {
   }
 }
 
-// Adds to the recording while the key chatters, creeps or misreads. Returns the most that a new
-// reading did to the next quarter of a millisecond.
+// Adds to the recording while the key chatters, creeps or misreads. Returns the largest jolt.
 static double fumble_key(reed_Controls *controls, double seconds) {
   static const float odd[] = {0, 1, 0.5, 3e38, -3e38, NAN, INFINITY, -INFINITY};
-  static reed_Voice unchanged;
-  float expected[reed_max_sample_rate / 4000];
-  int manner = random_below(3), size = scale.rate / 4000, end = sound_size + seconds * scale.rate;
+  int manner = random_below(3), end = sound_size + seconds * scale.rate;
   double pause = 0.0003 * pow(100, random_share()), jolt = 0;
-  while (sound_size + size < end) {
-    unchanged = voice;
-    reed_Voice_render(&unchanged, controls, (reed_MutableF32Slice){expected, size});
+  while (sound_size + jolt_size() < end) {
+    reed_Controls before = *controls;
     if (manner == 0) controls->key = !(controls->key > 0.5);
     else if (manner == 1) controls->key = 0.5 + 0.5 * sin(30.0 * sound_size / scale.rate);
     else controls->key = odd[random_below(8)];
 
-    int start = sound_size;
-    play_on(*controls, fmin(pause, (double)(end - start) / scale.rate));
-    for (int i = 0; i < size; i++) jolt = fmax(jolt, fabs(sound[start + i] - expected[i]));
+    jolt = fmax(jolt, change_readings(before, *controls, fmin(pause, (double)(end - sound_size) / scale.rate)));
   }
   return jolt;
 }
 
 // However the key moves under one fingering, there's no click, and the breath's end ends the note.
 static void check_fumbled_key(int note, float breath) {
-  Held held = {0};
   int from = random_below(2) ? note : open_holes(note);
-  add_held(&held, note + open_holes(note) - from, breath);
-  add_held(&held, from, breath);
+  Held held = held_note(note + open_holes(note) - from, breath);
+  held = most_of(held, held_note(from, breath));  // This is the one that's left sounding.
   reed_Controls controls = fingering(from, breath);
   play(controls, 0.001);
-  double jolt = fumble_key(&controls, 0.3) / held.peak;
-  EXPECT(jolt < 0.01, "the key jolts note %d by %.3f", note, jolt);
-
-  // The peak has the bound that it has under untidy fingers.
-  check_no_click(held, 1.3, note, breath);
+  double jolt = fumble_key(&controls, 0.3);
+  EXPECT_NO_CLICK(held, untidy_bounds, "the key under note %d at breath %.2f", note, breath);
+  EXPECT_NO_JOLT(held, jolt, "the key under note %d at breath %.2f", note, breath);
 
   controls.breath = 0.05 * random_below(2);
   play(controls, 0);

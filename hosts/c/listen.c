@@ -1,5 +1,6 @@
 // Plays the built library as firmware would, and checks NOTES.md's rules from the sound alone.
 
+#include "clicks.h"
 #include "studio.h"
 #include <fenv.h>
 
@@ -41,9 +42,7 @@ static void check_bend(int note) {
 }
 
 static void check_dying_away(int note) {
-  voice = at_rest;
-  hold(fingering(note, 1), scale.pitches[note]);
-  double loud = peak();
+  double loud = held_note(note, 1).peak;
   play(fingering(note, 0), 0.002);
   play(fingering(note, 0), 1 / scale.pitches[note]);
   EXPECT(peak() > loud / 4, "note %d is cut off", note);
@@ -71,13 +70,10 @@ static void check_long_rest(void) {
 // Slurs from every note to every other, with all the fingers jumping at once.
 static void check_slurs(float breath) {
   static reed_Voice sounding[reed_max_notes];
-  double peaks[reed_max_notes], corners[reed_max_notes];
+  Held held[reed_max_notes];
   for (int note = 0; note < scale.count; note++) {
-    voice = at_rest;
-    hold(fingering(note, breath), scale.pitches[note]);
+    held[note] = held_note(note, breath);
     sounding[note] = voice;
-    peaks[note] = peak();
-    corners[note] = sharpness();
   }
 
   for (int from = 0; from < scale.count; from++) {
@@ -86,9 +82,7 @@ static void check_slurs(float breath) {
       voice = sounding[from];
       play(fingering(from, breath), 0.001);
       play_on(fingering(to, breath), 0.1 + 30 / scale.pitches[to]);
-      double corner = sharpness() / fmax(corners[from], corners[to]);
-      double bump = peak() / fmax(peaks[from], peaks[to]);
-      EXPECT(corner < 1.5 && bump < 1.2, "%d to %d clicks: %.2f, %.2f", from, to, corner, bump);
+      EXPECT_NO_CLICK(most_of(held[from], held[to]), slur_bounds, "%d to %d", from, to);
 
       play(fingering(to, breath), 0.03 + 14 / scale.pitches[to]);
       double cents = cents_above(scale.pitches[to]);
@@ -106,11 +100,7 @@ static float wild_reading(void) {
 // is pumped up. Neither may be much louder than hard blowing, or need the limit at the ceiling.
 static void check_wild_readings(void) {
   double hardest = 0, wildest = 0;
-  for (int note = 0; note < scale.count; note++) {
-    voice = at_rest;
-    hold(fingering(note, 1), scale.pitches[note]);
-    hardest = fmax(hardest, peak());
-  }
+  for (int note = 0; note < scale.count; note++) hardest = fmax(hardest, held_note(note, 1).peak);
   EXPECT(0.35 < hardest && hardest < (chosen_volume() > 0 ? 0.73 : 0.55), "the hardest breath peaks at %.2f", hardest);
 
   reed_Controls controls = fingering(0, 1);

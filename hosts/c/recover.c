@@ -1,13 +1,14 @@
 // Plays the built library, and checks from the sound alone that a clean fingering soon gets its own
 // note back, with no new breath.
 
+#include "clicks.h"
 #include "studio.h"
 
 // A note has this many seconds to come back.
 static double recovery_time(int note) { return 0.1 + 70 / scale.pitches[note]; }
 
 // What a note's clean readings give from a new breath.
-typedef struct { int note; reed_Controls controls; double hz, peak, corner; } Fresh;
+typedef struct { int note; reed_Controls controls; double hz; Held held; } Fresh;
 
 static Fresh fresh_note(int note, float breath, float lip) {
   Fresh fresh = {.note = note, .controls = fingering(note, breath)};
@@ -16,7 +17,7 @@ static Fresh fresh_note(int note, float breath, float lip) {
   play(fresh.controls, recovery_time(note));
   play(fresh.controls, 0.03 + 14 / scale.pitches[note]);
   fresh.hz = scale.pitches[note] * exp2(cents_above(scale.pitches[note]) / 1200);
-  fresh.peak = peak(), fresh.corner = sharpness();
+  fresh.held = as_held();
   return fresh;
 }
 
@@ -24,7 +25,7 @@ static Fresh fresh_note(int note, float breath, float lip) {
 static void check_stays(Fresh fresh) {
   for (int stretch = 0; stretch < 4; stretch++) {
     play(fresh.controls, 0.03 + 14 / fresh.hz);
-    double cents = cents_above(fresh.hz), decibels = 20 * log10(peak() / fresh.peak);
+    double cents = cents_above(fresh.hz), decibels = 20 * log10(peak() / fresh.held.peak);
     bool is_back = fabs(cents) <= 10 && fabs(decibels) <= 1;
     EXPECT(is_back, "note %d, %.2f Hz at %d, is %.1f cents and %.1f dB off at breath %.2f and lip %.2f", fresh.note,
            fresh.hz, scale.rate, cents, decibels, fresh.controls.breath, fresh.controls.lip);
@@ -67,16 +68,15 @@ static void check_slur_from_the_top(float lip) {
   play(top.controls, 0.499);
   play(top.controls, 0.001);
   play_on(bottom.controls, recovery_time(0));
-  double corner = sharpness() / fmax(top.corner, bottom.corner), bump = peak() / fmax(top.peak, bottom.peak);
-  EXPECT(corner < 1.5 && bump < 1.2, "the slur clicks at lip %.1f: %.2f, %.2f", lip, corner, bump);
+  EXPECT_NO_CLICK(most_of(top.held, bottom.held), slur_bounds, "the slur at lip %.1f", lip);
   check_stays(bottom);
 }
 
-// She may leap to another note at any moment while a squeak is being damped. That mustn't click, or
-// alter the next quarter of a millisecond by 1%.
+// She may leap to another note at any moment while a squeak is being damped. That mustn't click.
 static void check_leaving_a_squeak(int hole, int note) {
   static reed_Voice recovering;
   Fresh from = fresh_note(0, 0.5, 0), to = fresh_note(note, 0.5, 0);
+  Held held = most_of(from.held, to.held);
   reed_Controls slipped = from.controls;
   slipped.covers.data[hole] = 0.9;
   voice = at_rest;
@@ -84,15 +84,10 @@ static void check_leaving_a_squeak(int hole, int note) {
   for (int ms = 0; ms < 400; ms += 10) {
     play(from.controls, 0.01);
     recovering = voice;
-    float expected[12];
-    reed_Voice_render(&voice, &from.controls, (reed_MutableF32Slice){expected, 12});
-
-    voice = recovering;
-    play(to.controls, recovery_time(note));
-    double jolt = 0, corner = sharpness() / fmax(from.corner, to.corner), bump = peak() / fmax(from.peak, to.peak);
-    for (int i = 0; i < 12; i++) jolt = fmax(jolt, fabs(sound[i] - expected[i]) / fmax(from.peak, to.peak));
-    EXPECT(jolt < 0.01 && corner < 1.5 && bump < 1.3, "a leap to %d clicks after %d ms: %.3f, %.2f, %.2f", note, ms, jolt,
-           corner, bump);
+    play(from.controls, 0);
+    double jolt = change_readings(from.controls, to.controls, recovery_time(note));
+    EXPECT_NO_CLICK(held, untidy_bounds, "a leap to %d after %d ms", note, ms);
+    EXPECT_NO_JOLT(held, jolt, "a leap to %d after %d ms", note, ms);
     check_stays(to);
     voice = recovering;
   }
@@ -100,7 +95,7 @@ static void check_leaving_a_squeak(int hole, int note) {
 
 // Duller walls would stop some squeaks too, but a held note has to keep its level.
 static void check_level(int note, float breath, double expected) {
-  double heard = fresh_note(note, breath, 0.5).peak;
+  double heard = fresh_note(note, breath, 0.5).held.peak;
   EXPECT(fabs(20 * log10(heard / expected)) <= 1, "note %d peaks at %.3f at breath %.1f", note, heard, breath);
 }
 

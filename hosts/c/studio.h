@@ -123,13 +123,6 @@ static inline double cents_above(double hz) {
   return 1200 * log2(scale.rate / period / hz);
 }
 
-// Returns the size of the sound's sharpest corner. A click is a far sharper one than a tone has.
-static inline double sharpness(void) {
-  double most = 0;
-  for (int i = 2; i < sound_size; i++) most = fmax(most, fabs(sound[i] - 2.0 * sound[i - 1] + sound[i - 2]));
-  return most;
-}
-
 static inline double random_share(void) {
   static uint64_t state = 1;
   state = state * 6364136223846793005u + 1442695040888963407u;

@@ -1,6 +1,7 @@
 // Plays the built library beside a twin whose volume is never set, and checks NOTES.md's rules for
 // the volume from the sound alone.
 
+#include "clicks.h"
 #include "studio.h"
 
 static reed_Voice twin;
@@ -98,36 +99,29 @@ static void check_through_setup(double decibels, float breath) {
   check_follows_twin(decibels);
 }
 
-// How loud and how sharp a note is when it's simply held, at the volume that makes it most so.
-typedef struct { int note; float breath; double peak, corner; } Held;
-
-// The highest volume needn't be the sharpest, since it may round off the wave's own corner.
+// Holds a note at each volume, to find the loudest and the sharpest that it gets. The highest volume
+// needn't be the sharpest, since it may round off the wave's own corner.
 static Held held_up_to(double most_decibels, int note, float breath) {
-  Held held = {.note = note, .breath = breath};
+  Held held = {0};
   voice = at_rest;
   hold(fingering(note, breath), scale.pitches[note]);
   for (double decibels = 0; decibels <= most_decibels; decibels += 3) {
     set_volume(decibels);
     play(fingering(note, breath), 0.1);
     play(fingering(note, breath), 0.03 + 4 / scale.pitches[note]);
-    held.peak = fmax(held.peak, peak()), held.corner = fmax(held.corner, sharpness());
+    held = most_of(held, as_held());
   }
   return held;
 }
 
-static void check_no_click(Held held) {
-  double corner = sharpness() / held.corner, bump = peak() / held.peak;
-  EXPECT(corner < 1.5 && bump < 1.05, "note %d clicks at breath %.1f: %.2f, %.2f", held.note, held.breath, corner, bump);
-}
-
 // Changes the volume under a held note, which at the new volume has to be too soft to round off.
-static void check_change(Held held, double decibels) {
+static void check_change(int note, float breath, Held held, double decibels) {
   // The recording starts before the change, so that a jump at that moment is in it.
-  reed_Controls controls = fingering(held.note, held.breath);
-  play(controls, 0.001 + random_share() / scale.pitches[held.note]);
+  reed_Controls controls = fingering(note, breath);
+  play(controls, 0.001 + random_share() / scale.pitches[note]);
   set_volume(decibels);
   play_on(controls, 0.1);
-  check_no_click(held);
+  EXPECT_NO_CLICK(held, volume_bounds, "a change to %g dB under note %d at breath %.1f", decibels, note, breath);
 
   reed_Voice_render(&twin, &controls, (reed_MutableF32Slice){twin_sound, sound_size});
   play_both(controls, 0.05);
@@ -135,8 +129,8 @@ static void check_change(Held held, double decibels) {
 }
 
 // Throws the volume from end to end, or all over its range, as a bad knob would.
-static void check_shaken_volume(Held held) {
-  reed_Controls controls = fingering(held.note, held.breath);
+static void check_shaken_volume(int note, float breath, Held held) {
+  reed_Controls controls = fingering(note, breath);
   double pause = 0.0001 * pow(300, random_share());
   bool is_from_end_to_end = random_below(2);
   play(controls, 0.001);
@@ -144,24 +138,24 @@ static void check_shaken_volume(Held held) {
     set_volume(-40 + 52 * (is_from_end_to_end ? turn % 2 : random_share()));
     play_on(controls, pause);
   }
-  check_no_click(held);
+  EXPECT_NO_CLICK(held, volume_bounds, "a shaken knob under note %d at breath %.1f", note, breath);
 }
 
 static void check_moving_volume(int note) {
   Held ordinary = held_up_to(0, note, 0.5), soft = held_up_to(12, note, 0.2), hard = held_up_to(12, note, 1);
   hold_both(note, 0.5, 0);
-  check_change(ordinary, -40);
-  check_change(ordinary, 0);
+  check_change(note, 0.5, ordinary, -40);
+  check_change(note, 0.5, ordinary, 0);
 
   hold_both(note, 0.2, -40);
-  check_change(soft, 12);
-  check_shaken_volume(soft);
+  check_change(note, 0.2, soft, 12);
+  check_shaken_volume(note, 0.2, soft);
 
   hold_both(note, 1, 12);
-  check_change(hard, 0);
+  check_change(note, 1, hard, 0);
   hold_both(note, 1, 12);
-  check_change(hard, -40);
-  check_shaken_volume(hard);
+  check_change(note, 1, hard, -40);
+  check_shaken_volume(note, 1, hard);
 }
 
 // Even the hardest breath is louder at each step up, and keeps its pitch and register.

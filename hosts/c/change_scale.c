@@ -45,7 +45,7 @@ static double fiddle_with_knob(double decibels) {
 // However often she changes scale, and whenever she turns the knob, each sample of the new scale is
 // at her latest volume. A soft breath is never rounded off, so a new voice's samples show the gain.
 static void check_random_changes(void) {
-  static float at_zero[9600];
+  static float twin_sound[9600];
   double decibels = -40;
   turn_knob(decibels);
   for (int change = 0; change < 100; change++) {
@@ -54,7 +54,7 @@ static void check_random_changes(void) {
     set_up(scale_of(drawn));
     check_all_in_tune();
     reed_Controls controls = fingering(random_below(2), 0.2);
-    reed_Voice_render(&at_rest, &controls, (reed_MutableF32Slice){at_zero, 9600});
+    reed_Voice_render(&at_rest, &controls, (reed_MutableF32Slice){twin_sound, 9600});
 
     decibels = fiddle_with_knob(decibels);
     if (!prepare_scale((reed_F64Slice){scale.pitches, 2}, scale.lower_count)) abort();
@@ -62,10 +62,7 @@ static void check_random_changes(void) {
     switch_scale();
 
     play_live(controls, 0.1);
-    double gain = pow(10, decibels / 20);
-    int strays = 0;
-    for (int i = 0; i < sound_size; i++) strays += !(fabs(sound[i] - gain * at_zero[i]) <= 1e-6 * fabs(sound[i]));
-    EXPECT(strays == 0 && peak() > 0, "change %d loses her volume of %.1f", change, decibels);
+    check_follows_twin(twin_sound, decibels);
   }
 }
 

@@ -131,7 +131,7 @@ static Passage check_for_clicks(const Held *each_note, float breath, int holes) 
 static void check_landing(int note, float breath) {
   hold(fingering(note, breath), scale.pitches[note]);
   double cents = cents_above(scale.pitches[note]);
-  EXPECT(fabs(cents) <= (breath == 0.5 ? 2 : 10), "note %d lands %.2f cents off at breath %.2f", note, cents, breath);
+  EXPECT(is_in_tune(cents, breath), "note %d lands %.2f cents off at breath %.2f", note, cents, breath);
 }
 
 // When she stops blowing, the sound dies, and neither her fingers nor her lip can bring it back.
@@ -191,7 +191,7 @@ static void check_leak(int note, int hole, float breath) {
   voice = at_rest;
   hold(controls, scale.pitches[note]);
   double sealed_peak = peak(), last = cents_above(scale.pitches[note]);
-  EXPECT(fabs(last) <= (breath == 0.5 ? 2 : 10), "hole %d leaks at 0.95: %.2f cents", hole, last);
+  EXPECT(is_in_tune(last, breath), "hole %d leaks at 0.95: %.2f cents", hole, last);
 
   for (size_t i = 0; i < sizeof covers / sizeof *covers; i++) {
     controls.covers.data[hole] = covers[i];

@@ -9,9 +9,9 @@ static double speaking_time(int note) { return 0.04 + 12 / scale.pitches[open_ho
 
 // Plays on, and checks that what's sounding is this pitch.
 static void check_sounds(reed_Controls controls, double hz) {
-  play(controls, 0.03 + 14 / hz);
+  record(controls, hz);
   double cents = cents_above(hz);
-  EXPECT(fabs(cents) <= (controls.breath == 0.5 ? 2 : 10), "%.2f Hz at %d is %.2f cents off at breath %.2f",
+  EXPECT(is_in_tune(cents, controls.breath), "%.2f Hz at %d is %.2f cents off at breath %.2f",
          hz, scale.rate, cents, controls.breath);
 }
 

@@ -15,7 +15,7 @@ static void check_tuning_and_swell(int note) {
     voice = at_rest;
     hold(fingering(note, breaths[i]), scale.pitches[note]);
     double cents = cents_above(scale.pitches[note]);
-    EXPECT(fabs(cents) <= (breaths[i] == 0.5 ? 2 : 10), "note %d is %.2f cents off at breath %.1f",
+    EXPECT(is_in_tune(cents, breaths[i]), "note %d is %.2f cents off at breath %.1f",
            note, cents, breaths[i]);
 
     // Turned up, the peaks have little room under the ceiling, so each step has to add half a decibel of power.
@@ -84,9 +84,9 @@ static void check_slurs(float breath) {
       play_on(fingering(to, breath), 0.1 + 30 / scale.pitches[to]);
       EXPECT_NO_CLICK(most_of(held[from], held[to]), slur_bounds, "%d to %d", from, to);
 
-      play(fingering(to, breath), 0.03 + 14 / scale.pitches[to]);
+      record(fingering(to, breath), scale.pitches[to]);
       double cents = cents_above(scale.pitches[to]);
-      EXPECT(fabs(cents) <= (breath == 0.5 ? 2 : 10), "%d to %d lands %.2f cents off", from, to, cents);
+      EXPECT(is_in_tune(cents, breath), "%d to %d lands %.2f cents off", from, to, cents);
     }
   }
 }

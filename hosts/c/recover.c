@@ -15,7 +15,7 @@ static Fresh fresh_note(int note, float breath, float lip) {
   fresh.controls.lip = lip;
   voice = at_rest;
   play(fresh.controls, recovery_time(note));
-  play(fresh.controls, 0.03 + 14 / scale.pitches[note]);
+  record(fresh.controls, scale.pitches[note]);
   fresh.hz = scale.pitches[note] * exp2(cents_above(scale.pitches[note]) / 1200);
   fresh.held = as_held();
   return fresh;
@@ -24,7 +24,7 @@ static Fresh fresh_note(int note, float breath, float lip) {
 // Plays on, and checks that the note has its pitch and its level, and keeps them.
 static void check_stays(Fresh fresh) {
   for (int stretch = 0; stretch < 4; stretch++) {
-    play(fresh.controls, 0.03 + 14 / fresh.hz);
+    record(fresh.controls, fresh.hz);
     double cents = cents_above(fresh.hz), decibels = 20 * log10(peak() / fresh.held.peak);
     bool is_back = fabs(cents) <= 10 && fabs(decibels) <= 1;
     EXPECT(is_back, "note %d, %.2f Hz at %d, is %.1f cents and %.1f dB off at breath %.2f and lip %.2f", fresh.note,
@@ -128,7 +128,7 @@ static void check_squeak_of_a_leak(void) {
   EXPECT(fabs(cents_above(443.8)) <= 10, "there's no squeak after 3 s");
 
   play(sealed, 0.577);
-  play(sealed, 0.03 + 14 / 146.83);
+  record(sealed, 146.83);
   EXPECT(fabs(cents_above(146.83)) <= 2, "the note isn't back once the hole is sealed");
 }
 

@@ -61,10 +61,13 @@ static inline reed_Controls fingering(int note, float breath) {
   return controls;
 }
 
-// Gives a note time to settle, and then records a stretch of it.
+// Records enough of a note to measure it.
+static inline void record(reed_Controls controls, double hz) { play(controls, 0.03 + 14 / hz); }
+
+// Gives a note time to settle, and then records it.
 static inline void hold(reed_Controls controls, double hz) {
   play(controls, 0.1 + 40 / hz);
-  play(controls, 0.03 + 14 / hz);
+  record(controls, hz);
 }
 
 static inline double peak(void) {
@@ -121,6 +124,18 @@ static inline double cents_above(double hz) {
     period = (best + shift) / periods;
   }
   return 1200 * log2(scale.rate / period / hz);
+}
+
+// Notes are tuned at half breath, and may stray farther at any other.
+static inline bool is_in_tune(double cents, float breath) { return fabs(cents) <= (breath == 0.5 ? 2 : 10); }
+
+// A twin is a voice whose volume is never set. Each sample has to be the twin's at this volume, and
+// so the tone and the pitch are the twin's too.
+static inline void check_follows_twin(const float *twin_sound, double decibels) {
+  double gain = pow(10, decibels / 20);
+  int strays = 0;
+  for (int i = 0; i < sound_size; i++) strays += !(fabs(sound[i] - gain * twin_sound[i]) <= 1e-6 * fabs(sound[i]));
+  EXPECT(strays == 0 && peak() > 0, "%d samples at %d aren't %g dB from the twin's", strays, scale.rate, decibels);
 }
 
 static inline double random_share(void) {

@@ -27,17 +27,9 @@ static void hold_both(int note, float breath, double decibels) {
   play_both(fingering(note, breath), 0.1 + 14 / scale.pitches[note]);
 }
 
-// Each sample is the twin's at this volume, and so the tone and the pitch are the twin's too.
-static void check_follows_twin(double decibels) {
-  double gain = pow(10, decibels / 20);
-  int strays = 0;
-  for (int i = 0; i < sound_size; i++) strays += !(fabs(sound[i] - gain * twin_sound[i]) <= 1e-6 * fabs(sound[i]));
-  EXPECT(strays == 0 && peak() > 0, "%d samples at %d aren't %g dB from the twin's", strays, scale.rate, decibels);
-}
-
 static void check_peak(int note, float breath, double decibels, double expected) {
   hold_both(note, breath, decibels);
-  check_follows_twin(decibels);
+  check_follows_twin(twin_sound, decibels);
   EXPECT(fabs(decibels_of(peak() / expected)) < 0.1, "note %d peaks at %.4f at %g dB", note, peak(), decibels);
 }
 
@@ -54,7 +46,7 @@ static void check_levels(void) {
   check_peak(0, 0.2, 6, 0.116);
   check_peak(0, 0.2, 12, 0.232);
   hold_both(11, 0.2, 4.5);
-  check_follows_twin(4.5);
+  check_follows_twin(twin_sound, 4.5);
 }
 
 static void check_refusals(void) {
@@ -63,7 +55,7 @@ static void check_refusals(void) {
   for (int i = 0; i < 5; i++) {
     EXPECT(!reed_Voice_set_volume(&voice, refused[i]), "%g dB is accepted", refused[i]);
     play_both(fingering(5, 0.5), 0.05);
-    check_follows_twin(-6);
+    check_follows_twin(twin_sound, -6);
   }
 }
 
@@ -87,16 +79,16 @@ static void check_through_setup(double decibels, float breath) {
 
   set_up_both(scale);
   play_both(fingering(0, breath), 0.3);
-  check_follows_twin(decibels);
+  check_follows_twin(twin_sound, decibels);
 
   set_up_both(two_notes);
   play_both(fingering(0, breath), 0.3);
-  check_follows_twin(decibels);
+  check_follows_twin(twin_sound, decibels);
 
   reed_TuningOrProblem refused = reed_Voice_set_up(&voice, 7999, (reed_F64Slice){two_notes.pitches, 2});
   EXPECT(refused.kind == reed_TuningOrProblem_failed, "7,999 is accepted");
   play_both(fingering(0, breath), 0.3);
-  check_follows_twin(decibels);
+  check_follows_twin(twin_sound, decibels);
 }
 
 // Holds a note at each volume, to find the loudest and the sharpest that it gets. The highest volume
@@ -125,7 +117,7 @@ static void check_change(int note, float breath, Held held, double decibels) {
 
   reed_Voice_render(&twin, &controls, (reed_MutableF32Slice){twin_sound, sound_size});
   play_both(controls, 0.05);
-  check_follows_twin(decibels);
+  check_follows_twin(twin_sound, decibels);
 }
 
 // Throws the volume from end to end, or all over its range, as a bad knob would.
@@ -175,10 +167,10 @@ static void check_loud_note(int note) {
 
 static void check_held_note(int note) {
   hold_both(note, 0.2, 12);
-  check_follows_twin(12);
+  check_follows_twin(twin_sound, 12);
   double decibels = -40 * random_share();
   hold_both(note, 1, decibels);
-  check_follows_twin(decibels);
+  check_follows_twin(twin_sound, decibels);
   check_loud_note(note);
 }
 

@@ -3,9 +3,9 @@
 . hosts/c/harness.sh
 
 build
-start 400
-start 300 keyed
-start 300 microtonal
-start_turned_up 200
-start_turned_up 150 keyed
+start check_plain_scales 400
+start check_upper_registers 300
+start check_microtonal_scale 300
+start_turned_up check_plain_scales 200
+start_turned_up check_upper_registers 150
 finish

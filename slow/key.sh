@@ -3,7 +3,7 @@
 . hosts/c/harness.sh
 
 build
-start playing 300
-start scales 150
-start_turned_up playing 150
+start check_fixed_scales 300
+start check_other_scales 150
+start_turned_up check_fixed_scales 150
 finish

@@ -3,8 +3,11 @@
 . hosts/c/harness.sh
 
 build
-start reach 300
-start crowded 1500
-start_turned_up keyed
-start_turned_up limits
+start_turned_up check_keyed_scales
+start_turned_up check_largest_scale
+start check_edges_of_reach 300
+start check_crowded_scales 3000
+start check_scales_at_the_limit 1500
+start_turned_up check_random_scales
+start_turned_up check_sticky_pitches
 finish

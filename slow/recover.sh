@@ -3,5 +3,5 @@
 . hosts/c/harness.sh
 
 build
-start scales 300
+start check_random_scales 300
 finish

@@ -3,5 +3,5 @@
 . hosts/c/harness.sh
 
 build
-start scales 600
+start check_random_scales 600
 finish

@@ -3,8 +3,8 @@
 . hosts/c/harness.sh
 
 build
-start 24
-start 12 keyed
-start 12 microtonal
-start_turned_up 12
+start check_plain_scales 24
+start check_upper_registers 12
+start check_microtonal_scale 12
+start_turned_up check_plain_scales 12
 finish

@@ -3,8 +3,8 @@
 . hosts/c/harness.sh
 
 build
-start cases
-start playing 15
-start scales 12
-start_turned_up playing 6
+start check_edges_of_the_key
+start check_fixed_scales 15
+start check_other_scales 12
+start_turned_up check_fixed_scales 6
 finish

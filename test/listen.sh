@@ -3,11 +3,15 @@
 . hosts/c/harness.sh
 
 build
-start rules
-start keyed
-start limits
-start cases
-start reach 25
-start crowded 100
-start_turned_up rules
+start check_plain_scales
+start check_keyed_scales
+start check_largest_scale
+start check_faint_breath
+start check_lip_in_a_wide_scale
+start_turned_up check_plain_scales
+start check_random_scales
+start check_edges_of_reach 25
+start check_crowded_scales 250
+start check_scales_at_the_limit 100
+start check_sticky_pitches
 finish

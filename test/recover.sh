@@ -3,6 +3,8 @@
 . hosts/c/harness.sh
 
 build
-start cases
-start scales 13
+start check_equal_steps
+start check_squeaky_start
+start check_squeak_of_a_leak
+start check_random_scales 13
 finish

@@ -3,7 +3,8 @@
 . hosts/c/harness.sh
 
 build
-start rules
-start keyed
-start scales 60
+start check_d_major
+start check_plain_scales
+start check_keyed_scales
+start check_random_scales 60
 finish

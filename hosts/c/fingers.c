@@ -1,6 +1,7 @@
 // Plays the built library as real hands would, and checks NOTES.md's rules from the sound alone.
 
 #include "clicks.h"
+#include "parts.h"
 #include "studio.h"
 
 // Holes that are far apart, or far above the note that's sounding, do things that others don't.
@@ -242,25 +243,24 @@ static void check_scale(Pattern pattern, int passages) {
   }
 }
 
+// In each of these, a trial is one random passage for each scale and breath.
+static void check_plain_scales(int trials) {
+  for (int i = 0; i < COUNT(plain_patterns); i++) check_scale(*plain_patterns[i], trials);
+  check_scale(wide_chromatic, trials);
+  check_scale(widest_leap, trials);
+}
+
+static void check_upper_registers(int trials) {
+  for (int i = 0; i < COUNT(keyed_patterns); i++) check_scale(*keyed_patterns[i], trials);
+}
+
+static void check_microtonal_scale(int trials) { check_scale(microtonal, trials); }
+
 int main(int argc, char **argv) {
-  bool is_keyed = argc == 3 && !strcmp(argv[2], "keyed");
-  bool is_microtonal = argc == 3 && !strcmp(argv[2], "microtonal");
-  int passages = argc == 2 || is_keyed || is_microtonal ? atoi(argv[1]) : 0;
-  if (passages < 1) {
-    fputs("usage: fingers PASSAGES [keyed | microtonal], to play that many for each scale and breath\n", stderr);
-    return 2;
-  }
-
-  if (is_keyed) {
-    for (int i = 0; i < COUNT(keyed_patterns); i++) check_scale(*keyed_patterns[i], passages);
-  } else if (is_microtonal) {
-    check_scale(microtonal, passages);
-  } else {
-    for (int i = 0; i < COUNT(plain_patterns); i++) check_scale(*plain_patterns[i], passages);
-    check_scale(wide_chromatic, passages);
-    check_scale(widest_leap, passages);
-  }
-
-  printf("fingers: %d failures\n", failures);
-  return failures > 0;
+  static const Part parts[] = {
+    PART_WITH_TRIALS(check_plain_scales),
+    PART_WITH_TRIALS(check_upper_registers),
+    PART_WITH_TRIALS(check_microtonal_scale),
+  };
+  return run_part(parts, COUNT(parts), argc, argv);
 }

@@ -2,6 +2,7 @@
 // alone. listen.c and fingers.c check the rules that both registers share.
 
 #include "clicks.h"
+#include "parts.h"
 #include "studio.h"
 
 // A note has this many seconds to speak.
@@ -302,26 +303,26 @@ static void check_high_notes(int rate) {
   }
 }
 
+static void check_fixed_scales(int trials) {
+  check_clarinet();
+  for (int i = 0; i < COUNT(keyed_patterns); i++) check_scale(*keyed_patterns[i], trials);
+
+  set_up(scale_of((Pattern){"largest", reed_max_sample_rate, reed_max_notes, reed_max_notes / 2, 25.5, {0.56}}));
+  check_all_in_tune();
+}
+
+static void check_other_scales(int trials) {
+  check_ordinary_scales(trials);
+  check_high_notes(44100);
+  check_high_notes(48000);
+  for (int trial = 0; trial < 5 * trials; trial++) check_random_scale();
+}
+
 int main(int argc, char **argv) {
-  int trials = argc == 3 ? atoi(argv[2]) : 0;
-  if (trials > 0 && !strcmp(argv[1], "playing")) {
-    check_clarinet();
-    for (int i = 0; i < COUNT(keyed_patterns); i++) check_scale(*keyed_patterns[i], trials);
-
-    set_up(scale_of((Pattern){"largest", reed_max_sample_rate, reed_max_notes, reed_max_notes / 2, 25.5, {0.56}}));
-    check_all_in_tune();
-  } else if (trials > 0 && !strcmp(argv[1], "scales")) {
-    check_ordinary_scales(trials);
-    check_high_notes(44100);
-    check_high_notes(48000);
-    for (int trial = 0; trial < 5 * trials; trial++) check_random_scale();
-  } else if (argc == 2 && !strcmp(argv[1], "cases")) {
-    check_edges_of_the_key();
-  } else {
-    fputs("usage: key cases | playing TRIALS | scales TRIALS\n", stderr);
-    return 2;
-  }
-
-  printf("%s: %d failures\n", argv[1], failures);
-  return failures > 0;
+  static const Part parts[] = {
+    PART(check_edges_of_the_key),
+    PART_WITH_TRIALS(check_fixed_scales),
+    PART_WITH_TRIALS(check_other_scales),
+  };
+  return run_part(parts, COUNT(parts), argc, argv);
 }

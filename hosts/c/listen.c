@@ -1,6 +1,7 @@
 // Plays the built library as firmware would, and checks NOTES.md's rules from the sound alone.
 
 #include "clicks.h"
+#include "parts.h"
 #include "studio.h"
 #include <fenv.h>
 
@@ -174,11 +175,6 @@ static void check_lip_in_a_wide_scale(void) {
   check_lip_bend(41, 1, 43);
 }
 
-static void check_cases(void) {
-  check_faint_breath();
-  check_lip_in_a_wide_scale();
-}
-
 static void check_random_scales(void) {
   int notes = 0, unreachable = 0;
   for (int trial = 0; trial < 60; trial++) {
@@ -302,7 +298,7 @@ static void check_scales_at_the_limit(int trials) {
 
 // A high note is drawn to a pitch whose cycle is a whole number of the model's steps, of which there
 // are two in a sample at these rates. The pitches around each such one have to be reached too.
-static void check_sticky_pitches(int rate) {
+static void check_sticky_pitches_at(int rate) {
   for (int steps = 10; steps <= 24; steps++) {
     for (double cents = -4; cents <= 4; cents += 0.25) {
       double hz = 2.0 * rate / steps * exp2(cents / 1200);
@@ -310,6 +306,11 @@ static void check_sticky_pitches(int rate) {
       EXPECT(tuning.unreachable_count == 0, "%.2f Hz at %d is given up", hz, rate);
     }
   }
+}
+
+static void check_sticky_pitches(void) {
+  check_sticky_pitches_at(44100);
+  check_sticky_pitches_at(48000);
 }
 
 static void check_scale(Pattern pattern) {
@@ -328,42 +329,32 @@ static void check_scale(Pattern pattern) {
   check_wild_readings();
 }
 
-static void check_rules(void) {
+static void check_plain_scales(void) {
   for (int i = 0; i < COUNT(plain_patterns); i++) check_scale(*plain_patterns[i]);
 }
 
-static void check_rules_with_a_key(void) {
+static void check_keyed_scales(void) {
   for (int i = 0; i < COUNT(keyed_patterns); i++) check_scale(*keyed_patterns[i]);
 }
 
-static void check_limits(void) {
-  check_random_scales();
-
+static void check_largest_scale(void) {
   set_up(scale_of((Pattern){"largest", reed_max_sample_rate, reed_max_notes, reed_max_notes, 25.5, {1}}));
   check_all_in_tune();
   check_wild_readings();
-
-  check_sticky_pitches(44100);
-  check_sticky_pitches(48000);
-}
-
-static void check_reach(int trials) {
-  check_edges_of_reach(trials);
-  check_crowded_scales(10 * trials);
 }
 
 int main(int argc, char **argv) {
-  if (argc == 2 && !strcmp(argv[1], "rules")) check_rules();
-  else if (argc == 2 && !strcmp(argv[1], "cases")) check_cases();
-  else if (argc == 2 && !strcmp(argv[1], "keyed")) check_rules_with_a_key();
-  else if (argc == 2 && !strcmp(argv[1], "limits")) check_limits();
-  else if (argc == 3 && !strcmp(argv[1], "reach") && atoi(argv[2]) > 0) check_reach(atoi(argv[2]));
-  else if (argc == 3 && !strcmp(argv[1], "crowded") && atoi(argv[2]) > 0) check_scales_at_the_limit(atoi(argv[2]));
-  else {
-    fputs("usage: listen rules | cases | keyed | limits | reach TRIALS | crowded TRIALS\n", stderr);
-    return 2;
-  }
-
-  printf("%s: %d failures\n", argv[1], failures);
-  return failures > 0;
+  static const Part parts[] = {
+    PART(check_plain_scales),
+    PART(check_keyed_scales),
+    PART(check_largest_scale),
+    PART(check_faint_breath),
+    PART(check_lip_in_a_wide_scale),
+    PART(check_random_scales),
+    PART_WITH_TRIALS(check_edges_of_reach),
+    PART_WITH_TRIALS(check_crowded_scales),
+    PART_WITH_TRIALS(check_scales_at_the_limit),
+    PART(check_sticky_pitches),
+  };
+  return run_part(parts, COUNT(parts), argc, argv);
 }

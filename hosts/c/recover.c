@@ -2,6 +2,7 @@
 // note back, with no new breath.
 
 #include "clicks.h"
+#include "parts.h"
 #include "studio.h"
 
 // A note has this many seconds to come back.
@@ -132,7 +133,7 @@ static void check_squeak_of_a_leak(void) {
   EXPECT(fabs(cents_above(146.83)) <= 2, "the note isn't back once the hole is sealed");
 }
 
-static void check_cases(void) {
+static void check_equal_steps(void) {
   set_up(equal_steps(31, 63, 63));
   check_all_in_tune();
   EXPECT(fabs(fresh_note(0, 0.5, 0).hz - 146.05) < 0.1, "a slack lip doesn't give 146.05 Hz");
@@ -155,9 +156,6 @@ static void check_cases(void) {
   set_up(equal_steps(24, 64, 64));
   check_all_in_tune();
   for (float lip = 0; lip <= 1; lip += 0.5) check_slur_from_the_top(lip);
-
-  check_squeaky_start();
-  check_squeak_of_a_leak();
 }
 
 // Half of these are at one end of the range or the other.
@@ -254,15 +252,16 @@ static void check_random_scale(void) {
   }
 }
 
-int main(int argc, char **argv) {
-  if (argc == 2 && !strcmp(argv[1], "cases")) check_cases();
-  else if (argc == 3 && !strcmp(argv[1], "scales") && atoi(argv[2]) > 0) {
-    for (int trial = atoi(argv[2]); trial > 0; trial--) check_random_scale();
-  } else {
-    fputs("usage: recover cases | scales TRIALS\n", stderr);
-    return 2;
-  }
+static void check_random_scales(int trials) {
+  for (int trial = 0; trial < trials; trial++) check_random_scale();
+}
 
-  printf("%s: %d failures\n", argv[1], failures);
-  return failures > 0;
+int main(int argc, char **argv) {
+  static const Part parts[] = {
+    PART(check_equal_steps),
+    PART(check_squeaky_start),
+    PART(check_squeak_of_a_leak),
+    PART_WITH_TRIALS(check_random_scales),
+  };
+  return run_part(parts, COUNT(parts), argc, argv);
 }

@@ -26,7 +26,7 @@ static int sound_size;
   do { \
     if (condition) break; \
     failures++; \
-    printf("%s, line %d: ", scale.name, __LINE__); \
+    printf("%s:%d: %s: ", __FILE__, __LINE__, scale.name); \
     printf(__VA_ARGS__); \
     putchar('\n'); \
   } while (0)

@@ -2,6 +2,7 @@
 // the volume from the sound alone.
 
 #include "clicks.h"
+#include "parts.h"
 #include "studio.h"
 
 static reed_Voice twin;
@@ -232,7 +233,7 @@ static void check_stray_tones(int rate, double expected) {
   EXPECT(fabs(under - expected) < 1, "a stray tone is %.1f dB under note 21 at %d", under, rate);
 }
 
-static void check_cases(void) {
+static void check_d_major(void) {
   set_up(scale_of(d_major));
   check_all_in_tune();
   check_levels();
@@ -245,19 +246,24 @@ static void check_cases(void) {
   check_stray_tones(48000, 55);
 }
 
-int main(int argc, char **argv) {
-  if (argc == 2 && !strcmp(argv[1], "rules")) {
-    check_cases();
-    for (int i = 0; i < COUNT(plain_patterns); i++) check_scale(*plain_patterns[i]);
-  } else if (argc == 2 && !strcmp(argv[1], "keyed")) {
-    for (int i = 0; i < COUNT(keyed_patterns); i++) check_scale(*keyed_patterns[i]);
-  } else if (argc == 3 && !strcmp(argv[1], "scales") && atoi(argv[2]) > 0) {
-    for (int trial = atoi(argv[2]); trial > 0; trial--) check_random_scale();
-  } else {
-    fputs("usage: volume rules | keyed | scales TRIALS\n", stderr);
-    return 2;
-  }
+static void check_plain_scales(void) {
+  for (int i = 0; i < COUNT(plain_patterns); i++) check_scale(*plain_patterns[i]);
+}
 
-  printf("%s: %d failures\n", argv[1], failures);
-  return failures > 0;
+static void check_keyed_scales(void) {
+  for (int i = 0; i < COUNT(keyed_patterns); i++) check_scale(*keyed_patterns[i]);
+}
+
+static void check_random_scales(int trials) {
+  for (int trial = 0; trial < trials; trial++) check_random_scale();
+}
+
+int main(int argc, char **argv) {
+  static const Part parts[] = {
+    PART(check_d_major),
+    PART(check_plain_scales),
+    PART(check_keyed_scales),
+    PART_WITH_TRIALS(check_random_scales),
+  };
+  return run_part(parts, COUNT(parts), argc, argv);
 }

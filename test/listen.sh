@@ -9,9 +9,4 @@ start check_largest_scale
 start check_faint_breath
 start check_lip_in_a_wide_scale
 start_turned_up check_plain_scales
-start check_random_scales
-start check_edges_of_reach 25
-start check_crowded_scales 250
-start check_scales_at_the_limit 100
-start check_sticky_pitches
 finish

@@ -104,7 +104,8 @@ static void check_level(int note, float breath, double expected) {
 // mustn't cost a note its place, and setup has to tune the pitch that it settles on.
 static void check_squeaky_start(void) {
   Scale crowded = {"squeaky start", 48000, .count = 48, .lower_count = 48};
-  for (int note = 0; note < crowded.count; note++) crowded.pitches[note] = 1 / (1 / 780.0 - 22.7e-6 * note);
+  double gap = 1.0377 * least_gap(crowded.rate);
+  for (int note = 0; note < crowded.count; note++) crowded.pitches[note] = 1 / (1 / 780.0 - gap * note);
   set_up(crowded);
   check_report();
   for (int note = 0; note < 8; note++) {
@@ -170,6 +171,9 @@ static Scale draw_scale(void) {
   bool is_keyed = random_below(3) == 0;
   drawn.lower_count = is_keyed ? (drawn.count + 1) / 2 + random_below(1 + drawn.count / 3) : drawn.count;
 
+  // No rate needs a wider gap than 44,100 does, so this is just enough at any.
+  double close_gap = 1.0164 * least_gap(44100);
+
   // The upper notes have to start above the lower ones, so a keyed bore spans under a twelfth.
   int vents = drawn.lower_count, manner = random_below(3);
   double span = is_keyed ? random_between(2, 2.9) : 2.5 * pow(10, random_share() * random_share());
@@ -177,7 +181,7 @@ static Scale draw_scale(void) {
   for (int note = 1; note < drawn.count; note++) {
     double below = drawn.pitches[note - 1];
     double hz = note >= vents ? 3 * drawn.pitches[note - vents]
-              : manner == 2   ? 1 / fmax(1 / below - 24.2e-6, 1e-4)
+              : manner == 2   ? 1 / fmax(1 / below - close_gap, 1e-4)
                               : below * pow(span, random_between(1 - 0.7 * manner, 1) / vents);
     drawn.pitches[note] = fmax(hz, 1.001 * below);
   }

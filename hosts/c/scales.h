@@ -47,3 +47,7 @@ static inline Scale scale_of(Pattern pattern) {
   }
   return made;
 }
+
+// The least that two notes' cycles have to differ by, in seconds. Their holes need 1.05 of the
+// model's steps between them, there and back, and it takes at least 88,200 steps a second.
+static inline double least_gap(int rate) { return 2 * 1.05 / (rate * ceil(88200.0 / rate)); }

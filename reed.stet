@@ -5,8 +5,11 @@
 must not panic
 
 import ./model/bore { max_notes }
+import ./model/honesty { has_first_reason, is_honest }
 import ./model/instrument { Controls, Instrument, SampleRate }
-import ./model/tuner { Note, fingering, has_first_reason, is_honest, tune }
+import ./model/listening { fingering }
+import ./model/report { Note }
+import ./model/tuner { tune }
 import ./model/volume { Decibels, Volume, amplified }
 
 // Why a voice couldn't be set up. An Int is the position of the note in the scale.

@@ -34,8 +34,8 @@ const faint_breath = 0.05
 const lip_reach = 0.04
 
 pub type NoteIndex = Int where 0 <= it < max_notes
+pub type NoteCount = Int where 0 <= it <= max_notes
 pub type Length = F64 where min_length <= it <= max_length
-type VentCount = Int where 0 <= it <= max_notes
 
 // The opening that sounds a note. That's the open end for the lowest note, and otherwise a hole.
 pub data Vent {
@@ -51,7 +51,7 @@ fn Vent.node(self) -> F64 {
 }
 
 // The plan of a bore, from its open end up to the reed.
-pub type Layout { pub readonly vents: [Vent; max_notes], pub readonly count: VentCount }
+pub type Layout { pub readonly vents: [Vent; max_notes], pub readonly count: NoteCount }
   claim every i in 1..@count { has_room(@vents[i - 1], @vents[i]) }
   claim every i in 0..@count {
     every j in i + 1..@count { @vents[i].note < @vents[j].note }

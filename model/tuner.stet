@@ -1,12 +1,12 @@
 // Places the holes for a scale, as a maker would: play each note, listen, and move its hole.
 
-import ./bore { Layout, Length, NoteIndex, Vent, max_length, max_notes, min_spacing }
-import ./instrument { Controls, Instrument, SampleRate, ideal_length, meters }
+import ./bore { Layout, Length, NoteCount, NoteIndex, Vent, max_length, max_notes, min_spacing }
+import ./honesty { has_first_reason, is_honest, is_true_report }
+import ./instrument { Instrument, SampleRate, ideal_length, meters }
+import ./listening { fingered_as, fingering, listen }
 import ./output { highest_cutoff_hz }
-import ./pitch { PitchMeter, cents_between }
-
-// A note is in tune if it's within this many cents of the scale's pitch.
-export const tolerance_cents = 2.0
+import ./pitch { cents_between }
+import ./report { Note, Placed, Reason, tolerance_cents }
 
 // Each round leaves about a twentieth of the error, so two or three are usually enough.
 const most_rounds = 8
@@ -21,56 +21,6 @@ const squeak_cents = 400.0
 // An upper note may be this far from three times its partner's pitch.
 const twelfth_reach_cents = 120.0
 
-// Why a note can't be reached.
-pub type Reason =
-  // Its bore wouldn't fit in a voice's memory.
-  | too_low
-  // It's over a quarter of the sample rate, or its bore would be too short to model, or it's an
-  // upper note over 12 kHz.
-  | too_high
-  // Its hole would run into that of the note below.
-  | too_close
-  // The reed gave no steady tone.
-  | no_tone
-  // It sounded, but couldn't be brought into tune.
-  | out_of_tune
-  // It's an upper note, and the lower one with its fingering is unreachable.
-  | no_partner
-  // It's an upper note, and is over 120 cents from three times its partner's pitch.
-  | not_a_twelfth
-
-// A note as it was heard on the finished instrument.
-pub data Placed {
-  hz: F64,
-  // How far that is above the scale's pitch.
-  cents: F64,
-  // The distance from the reed to the note's hole, or for the lowest note to the open end. An upper
-  // note gives its partner's.
-  meters: F64,
-}
-
-pub type Note = not_in_scale | in_tune(Placed) | unreachable(Reason)
-
-pub type NoteCount = Int where 0 <= it <= max_notes
-
-// Returns the note whose vent sounds this one, which for an upper note is its partner.
-fn fingered_as(note: NoteIndex, lower_count: NoteCount) -> NoteIndex {
-  if note < lower_count { note } else { note - lower_count }
-}
-
-// Returns the readings that a note of either register is tuned for.
-pub fn fingering(note: NoteIndex, lower_count: NoteCount) -> Controls {
-  spec open_holes = if note < lower_count { note } else { note - lower_count }
-  claim result.breath == 0.5 and result.lip == 0.5
-  claim result.key == if note < lower_count { 0.0 } else { 1.0 }
-  claim every hole, cover in result.covers {
-    cover == if hole < open_holes { 0.0 } else { 1.0 }
-  }
-
-  key: F32 = if note < lower_count { 0.0 } else { 1.0 }
-  Controls { ..Controls.for_note(fingered_as(note, lower_count)), key }
-}
-
 // The tuner's work so far. A note is in the layout unless it has been given up as unreachable.
 type Tuner {
   scale: [F64],
@@ -83,56 +33,6 @@ type Tuner {
   claim every note in @scale.size..max_notes { @notes[note] is :not_in_scale }
 
 fn Tuner.notes_left(self) -> Int { @notes.count(note => note is not :unreachable(_)) }
-
-// A report gives the pitch that an instrument sounds for a note's fingering, and how far that is
-// from the pitch that was wanted.
-pub spec fn is_true_report(
-  report: Placed,
-  instrument: Instrument,
-  controls: Controls,
-  wanted_hz: F64,
-  rate: SampleRate,
-) -> Bool {
-  pitch_of(instrument, controls, wanted_hz, rate) == report.hz
-    and report.cents == 1200.0 * (report.hz / wanted_hz).log2()
-}
-
-// The note is reported as unreachable, or else the instrument plays it within 2 cents, as reported.
-pub spec fn is_honest(
-  verdict: Note,
-  instrument: Instrument,
-  controls: Controls,
-  wanted_hz: F64,
-  rate: SampleRate,
-) -> Bool {
-  match verdict {
-    :in_tune(report) =>
-      is_true_report(report, instrument, controls, wanted_hz, rate) and report.cents.abs() <= 2.0
-    :unreachable(_) => true
-    :not_in_scale => false
-  }
-}
-
-// An upper note to which one of its own two reasons applies is given the first that does.
-pub spec fn has_first_reason(verdict: Note, hz: F64, partner: Note, partner_hz: F64) -> Bool {
-  is_far = (1200.0 * (hz / (3.0 * partner_hz)).log2()).abs() > 120.0
-  if partner is :unreachable(_) { return verdict is :unreachable(:no_partner) }
-  not is_far or verdict is :unreachable(:not_a_twelfth)
-}
-
-// What `listen` would hear. Only claims call this, as the copy is too large for a small stack.
-fn pitch_of(
-  instrument: Instrument,
-  controls: Controls,
-  expected_hz: F64,
-  rate: SampleRate,
-) -> F64? {
-  claim never panics
-  claim terminates
-
-  var played = copy instrument
-  listen(edit played, controls, expected_hz, rate)
-}
 
 spec fn Tuner.is_given_up(self, note: Int) -> Bool { @notes[note] is :unreachable(_) }
 
@@ -487,30 +387,4 @@ fn Tuner.hear(
 
   @notes[note] = :unreachable(:out_of_tune)
   none
-}
-
-// Returns the pitch of the samples that the firmware would get for a note's fingering.
-fn listen(
-  edit instrument: Instrument,
-  controls: Controls,
-  expected_hz: F64,
-  rate: SampleRate,
-) -> F64? {
-  instrument.aim(controls)
-  hz = measure(edit instrument, expected_hz, rate)
-
-  // A note that began with a squeak was still being brought back, so it's given longer to settle.
-  if instrument.voicing.has_stepped_in { measure(edit instrument, expected_hz, rate) } else { hz }
-}
-
-// Plays on, and returns the pitch once it has had time to settle.
-fn measure(edit instrument: Instrument, expected_hz: F64, rate: SampleRate) -> F64? {
-  // The breath and the fingers need a fixed time to arrive, and the tone some cycles to settle.
-  period = F64(rate) / expected_hz
-  start = 0.06 * F64(rate) + 24.0 * period
-  sample_count = try (start + 0.04 * F64(rate) + 12.0 * period).to_int()
-
-  var meter = PitchMeter(period, start)
-  for _ in 0..sample_count { meter.hear(instrument.next_sample()) }
-  F64(rate) / try meter.period()
 }

@@ -32,6 +32,20 @@ type Tuner {
 } where lower_count <= scale.size <= max_notes and scale.size <= 2 * lower_count
   claim every note in @scale.size..max_notes { @notes[note] is :not_in_scale }
 
+// The lower register is finished first, as if there were no other. Then the upper notes are added,
+// and tuned on the same holes.
+type Stage = lower | upper
+
+// A stage tunes the notes from its start up to its end. Those before it keep their holes, and those
+// after it aren't on the instrument yet.
+fn Tuner.start_of(self, stage: Stage) -> NoteCount {
+  if stage is :lower { 0 } else { @lower_count }
+}
+
+fn Tuner.end_of(self, stage: Stage) -> NoteCount {
+  if stage is :lower { @lower_count } else { @scale.size }
+}
+
 fn Tuner.notes_left(self) -> Int { @notes.count(note => note is not :unreachable(_)) }
 
 spec fn Tuner.is_given_up(self, note: Int) -> Bool { @notes[note] is :unreachable(_) }
@@ -42,11 +56,11 @@ spec fn has_vent(layout: Layout, note: Int) -> Bool {
 
 // The layout has a vent for each note that hasn't been given up, and for no other. An upper note's
 // vent is its partner's.
-spec fn Tuner.is_laid_out(self, layout: Layout) -> Bool {
+spec fn Tuner.is_laid_out(self, layout: Layout, stage: Stage) -> Bool {
   (every at in 0..layout.count {
     layout.vents[at].note < @lower_count and not @is_given_up(layout.vents[at].note)
   })
-    and every note in 0..@scale.size {
+    and every note in 0..@end_of(stage) {
       @is_given_up(note) or has_vent(layout, fingered_as(note, @lower_count))
     }
 }
@@ -63,14 +77,14 @@ spec fn Tuner.is_honest_on(self, layout: Layout, note: NoteIndex) -> Bool {
     )
 }
 
-spec fn Tuner.is_honest_about(self, instrument: Instrument) -> Bool {
-  every note in 0..@scale.size {
+spec fn Tuner.is_honest_about(self, instrument: Instrument, stage: Stage) -> Bool {
+  every note in 0..@end_of(stage) {
     is_honest(@notes[note], instrument, fingering(note, @lower_count), @scale[note], @rate)
   }
 }
 
-spec fn Tuner.has_first_reasons(self) -> Bool {
-  every note in @lower_count..@scale.size {
+spec fn Tuner.has_first_reasons(self, stage: Stage) -> Bool {
+  every note in @lower_count..@end_of(stage) {
     has_first_reason(
       @notes[note],
       @scale[note],
@@ -104,32 +118,26 @@ pub fn tune(
 
   claim every note in scale.size..max_notes { result[note] is :not_in_scale }
 
-  // The lower register is finished first, as if there were no other.
   var tuner = Tuner {
-    scale: scale[..lower_count],
+    scale,
     lower_count,
     rate,
     lengths: [0.0; max_notes],
     notes: [:not_in_scale; max_notes],
   }
 
-  tuner.build(edit instrument, first: 0)
+  tuner.build(edit instrument, :lower)
   tuner.retry_crowded(edit instrument)
-  if lower_count < scale.size {
-    tuner.scale = scale
-    tuner.build(edit instrument, first: lower_count)
-  }
-
+  if lower_count < scale.size { tuner.build(edit instrument, :upper) }
   tuner.notes
 }
 
-// Builds an instrument for the notes that haven't been given up. Those from `first` on are tuned
-// from the start, and those before it keep their holes.
-fn Tuner.build(edit self, edit instrument: Instrument, first: NoteCount) {
-  claim @is_honest_about(instrument)
-  claim @has_first_reasons()
+// Tunes a stage's notes from the start, and builds an instrument for those that aren't given up.
+fn Tuner.build(edit self, edit instrument: Instrument, stage: Stage) {
+  claim @is_honest_about(instrument, stage)
+  claim @has_first_reasons(stage)
 
-  for note in first..@scale.size {
+  for note in @start_of(stage)..@end_of(stage) {
     @lengths[note] = ideal_length(@scale[note], @rate)
     if @scale[note] > F64(@rate) / 4.0 { @notes[note] = :unreachable(:too_high) }
   }
@@ -138,9 +146,9 @@ fn Tuner.build(edit self, edit instrument: Instrument, first: NoteCount) {
   loop {
     decreases @notes_left()
 
-    tuned_count = @settle(edit instrument, first)
-    layout = @lay_out()
-    if @notes_left() == tuned_count and @audition(edit instrument, layout) {
+    tuned_count = @settle(edit instrument, stage)
+    layout = @lay_out(stage)
+    if @notes_left() == tuned_count and @audition(edit instrument, layout, stage) {
       if layout.count > 0 { instrument = Instrument.of(layout, @rate) }
       return
     }
@@ -150,8 +158,8 @@ fn Tuner.build(edit self, edit instrument: Instrument, first: NoteCount) {
 // A note can be crowded out by one that's later given up itself. It then gets another try, and so
 // do the crowded notes above it, whose neighbors may change in turn.
 fn Tuner.retry_crowded(edit self, edit instrument: Instrument) {
-  proved require @is_honest_about(instrument)
-  claim @is_honest_about(instrument)
+  proved require @is_honest_about(instrument, :lower)
+  claim @is_honest_about(instrument, :lower)
 
   var was_reached = [false; max_notes], note = 0
   while note < @lower_count {
@@ -162,7 +170,7 @@ fn Tuner.retry_crowded(edit self, edit instrument: Instrument) {
         if @notes[above] is :unreachable(:too_close) { @notes[above] = :not_in_scale }
       }
 
-      @build(edit instrument, first: 0)
+      @build(edit instrument, :lower)
     }
 
     // Tuning again can tip a lower note over the limit, and so leave room for the ones above that.
@@ -222,9 +230,9 @@ fn Tuner.has_been_left_room(self, note: NoteIndex) -> Bool {
 }
 
 // Gives each note its vent, from the lowest up, and gives up those that don't fit.
-fn Tuner.lay_out(edit self) -> Layout {
-  claim @is_laid_out(result)
-  claim @has_first_reasons()
+fn Tuner.lay_out(edit self, stage: Stage) -> Layout {
+  claim @is_laid_out(result, stage)
+  claim @has_first_reasons(stage)
   claim @notes_left() <= (old self).notes_left()
 
   var layout = Layout()
@@ -232,14 +240,14 @@ fn Tuner.lay_out(edit self) -> Layout {
     if @notes[note] is :unreachable(_) { continue }
 
     if Length.of(@lengths[note]) is some(length) {
-      vent = Vent { note, length, upper_length: @upper_length(note) }
+      vent = Vent { note, length, upper_length: @upper_length(note, stage) }
       if not layout.add(vent) { @notes[note] = :unreachable(:too_close) }
     } else {
       @notes[note] = :unreachable(misfit(@lengths[note]))
     }
   }
 
-  for note in @lower_count..@scale.size {
+  for note in @lower_count..@end_of(stage) {
     if @upper_obstacle(note) is some(reason) { @notes[note] = :unreachable(reason) }
   }
 
@@ -251,9 +259,11 @@ fn misfit(length: F64) -> Reason {
   if length > max_length { :too_low } else { :too_high }
 }
 
-fn Tuner.upper_length(self, partner: NoteIndex) -> Length? {
+fn Tuner.upper_length(self, partner: NoteIndex, stage: Stage) -> Length? {
   note = partner + @lower_count
-  if note >= @scale.size or @notes[note] is :unreachable(_) or @upper_obstacle(note) is not none {
+  if note >= @end_of(stage)
+      or @notes[note] is :unreachable(_)
+      or @upper_obstacle(note) is not none {
     return none
   }
 
@@ -276,31 +286,26 @@ fn Tuner.upper_obstacle(self, note: NoteIndex) -> Reason? {
 }
 
 // Moves the holes until they hardly need it. Returns how many notes the last round's bore had.
-fn Tuner.settle(edit self, edit instrument: Instrument, first: NoteCount) -> Int {
+fn Tuner.settle(edit self, edit instrument: Instrument, stage: Stage) -> Int {
   claim @notes_left() <= result <= (old self).notes_left()
 
   var count = @notes_left()
   for _ in 0..most_rounds {
-    layout = @lay_out()
+    layout = @lay_out(stage)
     count = @notes_left()
-    if @move_holes(edit instrument, layout, first) <= last_round_cents { break }
+    if @move_holes(edit instrument, layout, stage) <= last_round_cents { break }
   }
 
   count
 }
 
-// Corrects the lengths from `first` on by what's heard. Returns the largest correction, in cents.
-fn Tuner.move_holes(
-  edit self,
-  edit instrument: Instrument,
-  layout: Layout,
-  first: NoteCount,
-) -> F64 {
-  proved require @is_laid_out(layout)
+// Corrects a stage's lengths by what's heard. Returns the largest correction, in cents.
+fn Tuner.move_holes(edit self, edit instrument: Instrument, layout: Layout, stage: Stage) -> F64 {
+  proved require @is_laid_out(layout, stage)
   claim @notes_left() <= (old self).notes_left()
 
   var largest = 0.0
-  for note in first..@scale.size {
+  for note in @start_of(stage)..@end_of(stage) {
     if @notes[note] is :unreachable(_) { continue }
     if @hear(edit instrument, layout, note, squeak_cents) is some(heard) {
       @lengths[note] *= heard.hz / @scale[note]
@@ -312,21 +317,21 @@ fn Tuner.move_holes(
 }
 
 // Records how each note of a layout sounds. Returns false if any had to be given up.
-fn Tuner.audition(edit self, edit instrument: Instrument, layout: Layout) -> Bool {
-  proved require @is_laid_out(layout)
+fn Tuner.audition(edit self, edit instrument: Instrument, layout: Layout, stage: Stage) -> Bool {
+  proved require @is_laid_out(layout, stage)
   claim result or @notes_left() < (old self).notes_left()
-  claim every note in 0..@scale.size { @is_given_up(note) or @is_honest_on(layout, note) }
-  claim if result and (old self).has_first_reasons() { @has_first_reasons() }
+  claim every note in 0..@end_of(stage) { @is_given_up(note) or @is_honest_on(layout, note) }
+  claim if result and (old self).has_first_reasons(stage) { @has_first_reasons(stage) }
 
   var has_passed = true
-  for note in 0..@scale.size {
+  for note in 0..@end_of(stage) {
     invariant @notes_left() + (if has_passed { 0 } else { 1 }) <= (old self).notes_left()
-    invariant every other in 0..@scale.size {
+    invariant every other in 0..@end_of(stage) {
       if (old self).is_given_up(other) { @is_given_up(other) }
     }
 
     invariant every done in 0..note { @is_given_up(done) or @is_honest_on(layout, done) }
-    invariant if has_passed and (old self).has_first_reasons() { @has_first_reasons() }
+    invariant if has_passed and (old self).has_first_reasons(stage) { @has_first_reasons(stage) }
 
     if @notes[note] is :unreachable(_) { continue }
     match @hear(edit instrument, layout, note, tolerance_cents) {

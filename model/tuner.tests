@@ -112,8 +112,8 @@ test "the audition goes by the sound, and gives up a note whose bore is wrong" {
   }
 
   var instrument = Instrument()
-  layout = tuner.lay_out()
-  expect not tuner.audition(edit instrument, layout)
+  layout = tuner.lay_out(:lower)
+  expect not tuner.audition(edit instrument, layout, :lower)
   expect tuner.notes[0] == :unreachable(reason)
 }
 

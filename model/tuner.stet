@@ -1,5 +1,6 @@
 // Places the holes for a scale, as a maker would: play each note, listen, and move its hole.
 
+import arrays
 import ./bore { Layout, Length, NoteCount, NoteIndex, Vent, max_length, max_notes, min_spacing }
 import ./honesty { has_first_reason, is_honest, is_true_report }
 import ./instrument { Instrument, SampleRate, ideal_length, meters }
@@ -21,6 +22,19 @@ const squeak_cents = 400.0
 // An upper note may be this far from three times its partner's pitch.
 const twelfth_reach_cents = 120.0
 
+// What the tuner has found out about a note. One that isn't judged yet is still being tuned, or is
+// waiting for its stage.
+type Verdict = not_judged | in_tune(Placed) | unreachable(Reason)
+
+// Once `tune` is done, the only notes that aren't judged are those past the end of the scale.
+fn Verdict.reported(self) -> Note {
+  match self {
+    :not_judged => :not_in_scale
+    :in_tune(heard) => :in_tune(heard)
+    :unreachable(reason) => :unreachable(reason)
+  }
+}
+
 // The tuner's work so far. A note is in the layout unless it has been given up as unreachable.
 type Tuner {
   scale: [F64],
@@ -28,9 +42,9 @@ type Tuner {
   lower_count: NoteCount,
   rate: SampleRate,
   lengths: [F64; max_notes],
-  notes: [Note; max_notes],
+  verdicts: [Verdict; max_notes],
 } where lower_count <= scale.size <= max_notes and scale.size <= 2 * lower_count
-  claim every note in @scale.size..max_notes { @notes[note] is :not_in_scale }
+  claim every note in @scale.size..max_notes { @verdicts[note] is :not_judged }
 
 // The lower register is finished first, as if there were no other. Then the upper notes are added,
 // and tuned on the same holes.
@@ -46,9 +60,9 @@ fn Tuner.end_of(self, stage: Stage) -> NoteCount {
   if stage is :lower { @lower_count } else { @scale.size }
 }
 
-fn Tuner.notes_left(self) -> Int { @notes.count(note => note is not :unreachable(_)) }
+fn Tuner.notes_left(self) -> Int { @verdicts.count(verdict => verdict is not :unreachable(_)) }
 
-spec fn Tuner.is_given_up(self, note: Int) -> Bool { @notes[note] is :unreachable(_) }
+spec fn Tuner.is_given_up(self, note: Int) -> Bool { @verdicts[note] is :unreachable(_) }
 
 spec fn has_vent(layout: Layout, note: Int) -> Bool {
   any at in 0..layout.count { layout.vents[at].note == note }
@@ -69,7 +83,7 @@ spec fn Tuner.is_honest_on(self, layout: Layout, note: NoteIndex) -> Bool {
   layout.count > 0
     and note < @scale.size
     and is_honest(
-      @notes[note],
+      @verdicts[note].reported(),
       Instrument.of(layout, @rate),
       fingering(note, @lower_count),
       @scale[note],
@@ -79,16 +93,22 @@ spec fn Tuner.is_honest_on(self, layout: Layout, note: NoteIndex) -> Bool {
 
 spec fn Tuner.is_honest_about(self, instrument: Instrument, stage: Stage) -> Bool {
   every note in 0..@end_of(stage) {
-    is_honest(@notes[note], instrument, fingering(note, @lower_count), @scale[note], @rate)
+    is_honest(
+      @verdicts[note].reported(),
+      instrument,
+      fingering(note, @lower_count),
+      @scale[note],
+      @rate,
+    )
   }
 }
 
 spec fn Tuner.has_first_reasons(self, stage: Stage) -> Bool {
   every note in @lower_count..@end_of(stage) {
     has_first_reason(
-      @notes[note],
+      @verdicts[note].reported(),
       @scale[note],
-      @notes[note - @lower_count],
+      @verdicts[note - @lower_count].reported(),
       @scale[note - @lower_count],
     )
   }
@@ -123,13 +143,13 @@ pub fn tune(
     lower_count,
     rate,
     lengths: [0.0; max_notes],
-    notes: [:not_in_scale; max_notes],
+    verdicts: [:not_judged; max_notes],
   }
 
   tuner.build(edit instrument, :lower)
   tuner.retry_crowded(edit instrument)
   if lower_count < scale.size { tuner.build(edit instrument, :upper) }
-  tuner.notes
+  arrays.map(tuner.verdicts, verdict => verdict.reported())
 }
 
 // Tunes a stage's notes from the start, and builds an instrument for those that aren't given up.
@@ -139,7 +159,7 @@ fn Tuner.build(edit self, edit instrument: Instrument, stage: Stage) {
 
   for note in @start_of(stage)..@end_of(stage) {
     @lengths[note] = ideal_length(@scale[note], @rate)
-    if @scale[note] > F64(@rate) / 4.0 { @notes[note] = :unreachable(:too_high) }
+    if @scale[note] > F64(@rate) / 4.0 { @verdicts[note] = :unreachable(:too_high) }
   }
 
   // Giving up a note changes the bore, so the others are tuned again before they're judged.
@@ -167,7 +187,7 @@ fn Tuner.retry_crowded(edit self, edit instrument: Instrument) {
 
     if note > 0 and @has_been_left_room(note) {
       for above in note..@lower_count {
-        if @notes[above] is :unreachable(:too_close) { @notes[above] = :not_in_scale }
+        if @verdicts[above] is :unreachable(:too_close) { @verdicts[above] = :not_judged }
       }
 
       @build(edit instrument, :lower)
@@ -177,13 +197,13 @@ fn Tuner.retry_crowded(edit self, edit instrument: Instrument) {
     spec before = was_reached
     spec note_before = note
     for below in 0..note {
-      if was_reached[below] and @notes[below] is :unreachable(_) {
+      if was_reached[below] and @verdicts[below] is :unreachable(_) {
         note = below
         break
       }
     }
 
-    was_reached[note] = @notes[note] is not :unreachable(_)
+    was_reached[note] = @verdicts[note] is not :unreachable(_)
     proof lowers_work(before, note_before, was_reached, note, max_notes)
     note += 1
   }
@@ -221,11 +241,11 @@ proof fn lowers_work(
 fn Tuner.has_been_left_room(self, note: NoteIndex) -> Bool {
   require 0 < note < @scale.size
 
-  if @notes[note] is not :unreachable(:too_close) or @notes[note - 1] is :in_tune(_) {
+  if @verdicts[note] is not :unreachable(:too_close) or @verdicts[note - 1] is :in_tune(_) {
     return false
   }
 
-  below = @notes[..note].find_last_where(verdict => verdict is :in_tune(_)) else return true
+  below = @verdicts[..note].find_last_where(verdict => verdict is :in_tune(_)) else return true
   ideal_length(@scale[below], @rate) - ideal_length(@scale[note], @rate) >= min_spacing
 }
 
@@ -237,18 +257,18 @@ fn Tuner.lay_out(edit self, stage: Stage) -> Layout {
 
   var layout = Layout()
   for note in 0..@lower_count {
-    if @notes[note] is :unreachable(_) { continue }
+    if @verdicts[note] is :unreachable(_) { continue }
 
     if Length.of(@lengths[note]) is some(length) {
       vent = Vent { note, length, upper_length: @upper_length(note, stage) }
-      if not layout.add(vent) { @notes[note] = :unreachable(:too_close) }
+      if not layout.add(vent) { @verdicts[note] = :unreachable(:too_close) }
     } else {
-      @notes[note] = :unreachable(misfit(@lengths[note]))
+      @verdicts[note] = :unreachable(misfit(@lengths[note]))
     }
   }
 
   for note in @lower_count..@end_of(stage) {
-    if @upper_obstacle(note) is some(reason) { @notes[note] = :unreachable(reason) }
+    if @upper_obstacle(note) is some(reason) { @verdicts[note] = :unreachable(reason) }
   }
 
   layout
@@ -262,7 +282,7 @@ fn misfit(length: F64) -> Reason {
 fn Tuner.upper_length(self, partner: NoteIndex, stage: Stage) -> Length? {
   note = partner + @lower_count
   if note >= @end_of(stage)
-      or @notes[note] is :unreachable(_)
+      or @verdicts[note] is :unreachable(_)
       or @upper_obstacle(note) is not none {
     return none
   }
@@ -275,7 +295,7 @@ fn Tuner.upper_obstacle(self, note: NoteIndex) -> Reason? {
   require @lower_count <= note < @scale.size
 
   partner = note - @lower_count
-  if @notes[partner] is :unreachable(_) { return :no_partner }
+  if @verdicts[partner] is :unreachable(_) { return :no_partner }
   if cents_between(3.0 * @scale[partner], @scale[note]).abs() > twelfth_reach_cents {
     return :not_a_twelfth
   }
@@ -306,7 +326,7 @@ fn Tuner.move_holes(edit self, edit instrument: Instrument, layout: Layout, stag
 
   var largest = 0.0
   for note in @start_of(stage)..@end_of(stage) {
-    if @notes[note] is :unreachable(_) { continue }
+    if @verdicts[note] is :unreachable(_) { continue }
     if @hear(edit instrument, layout, note, squeak_cents) is some(heard) {
       @lengths[note] *= heard.hz / @scale[note]
       largest = max(largest, heard.cents.abs())
@@ -333,9 +353,9 @@ fn Tuner.audition(edit self, edit instrument: Instrument, layout: Layout, stage:
     invariant every done in 0..note { @is_given_up(done) or @is_honest_on(layout, done) }
     invariant if has_passed and (old self).has_first_reasons(stage) { @has_first_reasons(stage) }
 
-    if @notes[note] is :unreachable(_) { continue }
+    if @verdicts[note] is :unreachable(_) { continue }
     match @hear(edit instrument, layout, note, tolerance_cents) {
-      some(heard) => @notes[note] = :in_tune(heard)
+      some(heard) => @verdicts[note] = :in_tune(heard)
       none => has_passed = false
     }
   }
@@ -357,7 +377,7 @@ fn Tuner.hear(
     if other == note and result is none {
       @is_given_up(other)
     } else {
-      identical(@notes[other], old @notes[other])
+      identical(@verdicts[other], old @verdicts[other])
     }
   }
 
@@ -365,7 +385,7 @@ fn Tuner.hear(
     @notes_left() < (old self).notes_left()
   }
 
-  claim if result is not none { identical(@notes, old @notes) }
+  claim if result is not none { identical(@verdicts, old @verdicts) }
   claim if result is some(heard) {
     is_true_report(
       heard,
@@ -381,7 +401,7 @@ fn Tuner.hear(
     else panic("it has a vent")
   instrument = Instrument.of(layout, @rate)
   hz = listen(edit instrument, fingering(note, @lower_count), @scale[note], @rate) else {
-    @notes[note] = :unreachable(:no_tone)
+    @verdicts[note] = :unreachable(:no_tone)
     return none
   }
 
@@ -390,6 +410,6 @@ fn Tuner.hear(
     return Placed { hz, cents, meters: meters(layout.position(at), @rate) }
   }
 
-  @notes[note] = :unreachable(:out_of_tune)
+  @verdicts[note] = :unreachable(:out_of_tune)
   none
 }

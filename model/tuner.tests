@@ -108,13 +108,13 @@ test "the audition goes by the sound, and gives up a note whose bore is wrong" {
     lower_count: 1,
     rate: 48_000,
     lengths,
-    notes: [:not_in_scale; max_notes],
+    verdicts: [:not_judged; max_notes],
   }
 
   var instrument = Instrument()
   layout = tuner.lay_out(:lower)
   expect not tuner.audition(edit instrument, layout, :lower)
-  expect tuner.notes[0] == :unreachable(reason)
+  expect tuner.verdicts[0] == :unreachable(reason)
 }
 
 test "an upper note is tuned to the scale's pitch, on its partner's hole" {

@@ -1,5 +1,7 @@
 // Places the holes for a scale, as a maker would: play each note, listen, and move its hole.
 
+part crowding
+
 import arrays
 import ./bore { Layout, Length, NoteCount, NoteIndex, Vent, max_length, max_notes, min_spacing }
 import ./honesty { has_first_reason, is_honest, is_true_report }
@@ -63,6 +65,13 @@ fn Tuner.end_of(self, stage: Stage) -> NoteCount {
 fn Tuner.notes_left(self) -> Int { @verdicts.count(verdict => verdict is not :unreachable(_)) }
 
 spec fn Tuner.is_given_up(self, note: Int) -> Bool { @verdicts[note] is :unreachable(_) }
+
+// Only a retry gives a note that was given up another chance.
+spec fn Tuner.has_revived_none(self, before: Tuner) -> Bool {
+  every note in 0..max_notes {
+    if before.is_given_up(note) { @is_given_up(note) }
+  }
+}
 
 spec fn has_vent(layout: Layout, note: Int) -> Bool {
   any at in 0..layout.count { layout.vents[at].note == note }
@@ -156,6 +165,7 @@ pub fn tune(
 fn Tuner.build(edit self, edit instrument: Instrument, stage: Stage) {
   claim @is_honest_about(instrument, stage)
   claim @has_first_reasons(stage)
+  claim @has_revived_none(old self)
 
   for note in @start_of(stage)..@end_of(stage) {
     @lengths[note] = ideal_length(@scale[note], @rate)
@@ -175,85 +185,12 @@ fn Tuner.build(edit self, edit instrument: Instrument, stage: Stage) {
   }
 }
 
-// A note can be crowded out by one that's later given up itself. It then gets another try, and so
-// do the crowded notes above it, whose neighbors may change in turn.
-fn Tuner.retry_crowded(edit self, edit instrument: Instrument) {
-  proved require @is_honest_about(instrument, :lower)
-  claim @is_honest_about(instrument, :lower)
-
-  var was_reached = [false; max_notes], note = 0
-  while note < @lower_count {
-    decreases work_left(was_reached, note, max_notes)
-
-    if note > 0 and @has_been_left_room(note) {
-      for above in note..@lower_count {
-        if @verdicts[above] is :unreachable(:too_close) { @verdicts[above] = :not_judged }
-      }
-
-      @build(edit instrument, :lower)
-    }
-
-    // Tuning again can tip a lower note over the limit, and so leave room for the ones above that.
-    spec before = was_reached
-    spec note_before = note
-    for below in 0..note {
-      if was_reached[below] and @verdicts[below] is :unreachable(_) {
-        note = below
-        break
-      }
-    }
-
-    was_reached[note] = @verdicts[note] is not :unreachable(_)
-    proof lowers_work(before, note_before, was_reached, note, max_notes)
-    note += 1
-  }
-}
-
-// Reads the first `count` notes as the digits of a number, with the lowest note first. A digit is 2
-// from note `next` on, and before that it's 1 if the note was reached, and 0 if it wasn't.
-spec fn work_left(was_reached: [Bool; max_notes], next: Int, count: Int) -> Int {
-  if not (0 < count <= max_notes) { return 0 }
-  digit = if count > next { 2 } else if was_reached[count - 1] { 1 } else { 0 }
-  3 * work_left(was_reached, next, count - 1) + digit
-}
-
-// Moving on past a note, or going back to one that's lost, lowers its digit and keeps those before.
-proof fn lowers_work(
-  before: [Bool; max_notes],
-  next: Int,
-  after: [Bool; max_notes],
-  note: NoteIndex,
-  count: NoteCount,
-) {
-  require note == next or (note < next and before[note] and not after[note])
-  require every below in 0..note { after[below] == before[below] }
-  claim 0 <= work_left(after, note + 1, count)
-  claim if count <= note {
-    work_left(after, note + 1, count) == work_left(before, next, count)
-  } else {
-    work_left(after, note + 1, count) < work_left(before, next, count)
-  }
-
-  if count > 0 { lowers_work(before, next, after, note, count - 1) }
-}
-
-// The note was too close, but the one before it is gone, and none that's left is in its way.
-fn Tuner.has_been_left_room(self, note: NoteIndex) -> Bool {
-  require 0 < note < @scale.size
-
-  if @verdicts[note] is not :unreachable(:too_close) or @verdicts[note - 1] is :in_tune(_) {
-    return false
-  }
-
-  below = @verdicts[..note].find_last_where(verdict => verdict is :in_tune(_)) else return true
-  ideal_length(@scale[below], @rate) - ideal_length(@scale[note], @rate) >= min_spacing
-}
-
 // Gives each note its vent, from the lowest up, and gives up those that don't fit.
 fn Tuner.lay_out(edit self, stage: Stage) -> Layout {
   claim @is_laid_out(result, stage)
   claim @has_first_reasons(stage)
   claim @notes_left() <= (old self).notes_left()
+  claim @has_revived_none(old self)
 
   var layout = Layout()
   for note in 0..@lower_count {
@@ -308,6 +245,7 @@ fn Tuner.upper_obstacle(self, note: NoteIndex) -> Reason? {
 // Moves the holes until they hardly need it. Returns how many notes the last round's bore had.
 fn Tuner.settle(edit self, edit instrument: Instrument, stage: Stage) -> Int {
   claim @notes_left() <= result <= (old self).notes_left()
+  claim @has_revived_none(old self)
 
   var count = @notes_left()
   for _ in 0..most_rounds {
@@ -323,6 +261,7 @@ fn Tuner.settle(edit self, edit instrument: Instrument, stage: Stage) -> Int {
 fn Tuner.move_holes(edit self, edit instrument: Instrument, layout: Layout, stage: Stage) -> F64 {
   proved require @is_laid_out(layout, stage)
   claim @notes_left() <= (old self).notes_left()
+  claim @has_revived_none(old self)
 
   var largest = 0.0
   for note in @start_of(stage)..@end_of(stage) {
@@ -340,16 +279,14 @@ fn Tuner.move_holes(edit self, edit instrument: Instrument, layout: Layout, stag
 fn Tuner.audition(edit self, edit instrument: Instrument, layout: Layout, stage: Stage) -> Bool {
   proved require @is_laid_out(layout, stage)
   claim result or @notes_left() < (old self).notes_left()
+  claim @has_revived_none(old self)
   claim every note in 0..@end_of(stage) { @is_given_up(note) or @is_honest_on(layout, note) }
   claim if result and (old self).has_first_reasons(stage) { @has_first_reasons(stage) }
 
   var has_passed = true
   for note in 0..@end_of(stage) {
     invariant @notes_left() + (if has_passed { 0 } else { 1 }) <= (old self).notes_left()
-    invariant every other in 0..@end_of(stage) {
-      if (old self).is_given_up(other) { @is_given_up(other) }
-    }
-
+    invariant @has_revived_none(old self)
     invariant every done in 0..note { @is_given_up(done) or @is_honest_on(layout, done) }
     invariant if has_passed and (old self).has_first_reasons(stage) { @has_first_reasons(stage) }
 

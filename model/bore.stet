@@ -81,7 +81,11 @@ pub fn Layout.position(self, at: NoteIndex) -> F64 {
 }
 
 // A hole, and the tube that runs from it toward the open end.
-type Section { hole: Hole, tube: Tube, sensor: Int, node: F64 } where 0 <= sensor < max_holes
+type Section { hole: Hole, tube: Tube, sensor: Int } where 0 <= sensor < max_holes
+
+// What a clean fingering sounds. `node` is where the register hole goes, and so is the sounding
+// length with the key down.
+type Fingering { length: F64, node: F64 }
 
 pub type Bore {
   ring: Ring<ring_size>,
@@ -93,18 +97,18 @@ pub type Bore {
   // Only a bore with an upper note has a key, and no other spends any time on its register.
   pub readonly has_key: Bool = false,
   pub readonly register: Register,
-  lowest_length: F64 = min_length,
-  lowest_node: F64 = min_length,
+  fingerings: [Fingering; max_notes],  // These go by how many holes are open.
 } where 0 <= section_count <= max_holes
 
 pub fn Bore.new() -> Bore {
-  section = Section { hole: Hole.unused(), tube: Tube.unused(), sensor: 0, node: min_length }
+  section = Section { hole: Hole.unused(), tube: Tube.unused(), sensor: 0 }
   Bore {
     ring: Ring(),
     barrel: Tube.unused(),
     sections: [section; max_holes],
     section_count: 0,
     register: Register(min_length),
+    fingerings: [Fingering { length: min_length, node: min_length }; max_notes],
   }
 }
 
@@ -116,16 +120,19 @@ pub fn Bore.of(layout: Layout) -> Bore {
   bore.section_count = layout.count - 1
   bore.resting_damping = resting_loss / layout.vents[0].length
   bore.has_key = layout.vents[..layout.count].any(vent => vent.upper_length is not none)
-  bore.lowest_length = layout.vents[0].length
-  bore.lowest_node = layout.vents[0].node()
-  bore.register = Register(bore.lowest_node)
+  bore.fingerings[0] = Fingering { length: layout.vents[0].length, node: layout.vents[0].node() }
+  bore.register = Register(bore.fingerings[0].node)
   for at in 1..layout.count {
     vent = layout.vents[at]
     position = layout.position(at)
     prove layout.position(at - 1) - position >= 1.01
     hole = Hole(position, vent.length, length_below: layout.vents[at - 1].length)
     tube = Tube(position, layout.position(at - 1), tube)
-    bore.sections[at - 1] = Section { hole, tube, sensor: vent.note - 1, node: vent.node() }
+    bore.sections[at - 1] = Section { hole, tube, sensor: vent.note - 1 }
+
+    // The hole's length can differ from its vent's in the last bit. Using the vent's would change
+    // the samples of a few crowded scales, since the voicing counts whole steps against it.
+    bore.fingerings[at] = Fingering { length: hole.length(), node: vent.node() }
   }
 
   bore.barrel = Tube(0.0, layout.position(layout.count - 1), tube)
@@ -171,9 +178,10 @@ pub inline fn Bore.move_key(edit self, pace: Pace, breath: Level, lip: Level) {
 // Returns where the register hole goes for the fingering that's aimed at. Like the sounding length,
 // that changes in step with each hole's cover.
 fn Bore.node(self) -> F64 {
-  var node = @lowest_node
-  for section in @sections[..@section_count] {
-    node = section.node + section.hole.finger.target * (node - section.node)
+  var node = @fingerings[0].node
+  for at, section in @sections[..@section_count] {
+    open_node = @fingerings[at + 1].node
+    node = open_node + section.hole.finger.target * (node - open_node)
   }
 
   node
@@ -186,12 +194,8 @@ pub fn Bore.fingered_length(self) -> F64? {
   open = sections.find_where(section => not section.hole.is_open()) else sections.size
   if not sections[open..].all(section => section.hole.is_sealed()) { return none }
 
-  is_upper = @register.key.target == 1.0
-  if open == 0 {
-    return if is_upper { @lowest_node } else { @lowest_length }
-  }
-
-  if is_upper { sections[open - 1].node } else { sections[open - 1].hole.length() }
+  fingering = @fingerings[open]
+  if @register.is_key_down() { fingering.node } else { fingering.length }
 }
 
 pub inline fn Bore.fit_breath(edit self, breath: Level) {

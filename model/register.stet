@@ -67,6 +67,9 @@ pub spec fn Register.has_glided(self, before: Register, reach: F64) -> Bool {
     and (@slide.level - before.slide.level).abs() <= reach
 }
 
+// Whether the key is down, or heading there.
+pub fn Register.is_key_down(self) -> Bool { @key.target == 1.0 }
+
 // `node` is where the hole belongs for her fingering, once the key is down.
 pub fn Register.aim(edit self, reading: F32, node: F64) {
   claim @has_glided(old self, 0.0)
@@ -76,7 +79,7 @@ pub fn Register.aim(edit self, reading: F32, node: F64) {
     if level >= press_reading { @key.aim(1.0) }
   }
 
-  @slide.aim(slide_for(if @key.target == 1.0 { node } else { 3.0 * node }))
+  @slide.aim(slide_for(if @is_key_down() { node } else { 3.0 * node }))
 }
 
 // `stretch` is what the lip does to the hole's distance from the reed.

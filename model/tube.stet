@@ -9,6 +9,9 @@ type Delay = F64 where 0.0 <= it <= 3900.0
 pub type Stretch = F64 where 0.97 <= it <= 1.03
 type Slot = Int where 0 <= it < ring_size
 
+// A voice has 65 tubes, so the two slots that each one keeps share a word.
+type ShortSlot = u16 where it < ring_size
+
 // The walls smear a pulse over this share of the distance that it has gone, so that they dull every
 // note alike. With less, a slur down a wide leap can stick on the low note's third harmonic.
 const smear = 0.08
@@ -28,9 +31,9 @@ inline fn Ring.index(self, slot: Int) -> Slot {
 }
 
 pub type Tube {
-  first_slot: Slot = 0,
+  first_slot: ShortSlot = 0,
+  whole_steps: ShortSlot = 1,
   rest_delay: Delay = 1.0,
-  whole_steps: Slot = 1,
   // How much is taken of the waves on each side of the delay.
   newer_share: F64 = 1.0,
   older_share: F64 = 0.0,
@@ -79,7 +82,7 @@ pub inline fn Tube.damp(edit self, damping: F64) {
 }
 
 inline fn Tube.tap(edit self, delay: F64, gain: F64) {
-  @whole_steps = delay.to_int_clamped(1, ring_size - 1)
+  @whole_steps = u16(delay.to_int_clamped(1, ring_size - 1))
   @older_share = gain * (delay - F64(@whole_steps))
   @newer_share = gain - @older_share
 }

@@ -47,21 +47,21 @@ inline fn BandPass.filter(edit self, input: F64) -> F64 {
 // Its times are in steps.
 pub type Voicing {
   patience: F64,
-  cycle: F64 = 0.0,  // This is the fingered note's, or 0 if her fingering isn't clean.
+  cycle: F64? = none,  // This is the fingered note's, if her fingering is clean.
   is_below: Bool = false,
   since_swing: F64 = 0.0,
   squeak_time: F64 = 0.0,
   holding_time: F64 = 0.0,
   pub readonly has_stepped_in: Bool = false,
   grip: Glide = Glide(0.0),  // How far the damping has faded in.
-  note: BandPass = BandPass { tangent: 0.0, scale: 1.0 },
+  note: BandPass? = none,    // This passes the note that it last stepped in for.
 }
 
 pub fn Voicing.new(step_rate: F64) -> Voicing { Voicing { patience: patience_seconds * step_rate } }
 
 // `length` is the sounding length of the note that she's fingering, if her fingering is clean.
 pub fn Voicing.aim(edit self, length: F64?) {
-  cycle = 2.0 * (length else 0.0)
+  cycle = length.map(steps => 2.0 * steps)
   if cycle == @cycle { return }
   @cycle = cycle
   @squeak_time = 0.0
@@ -71,13 +71,7 @@ pub fn Voicing.aim(edit self, length: F64?) {
 // Moves on by one sample, which is this many steps.
 pub inline fn Voicing.advance(edit self, pace: Pace, steps: F64) {
   @since_swing += steps
-  @squeak_time = if @since_swing < squeak_gap_cycles * @cycle { @squeak_time + steps } else { 0.0 }
-  if @squeak_time > @patience + patience_cycles * @cycle {
-    // Changing the filter with her fingers would click. By now, any earlier grip has faded.
-    if @holding_time <= 0.0 { @note = BandPass(@cycle) }
-    @holding_time = holding_cycles * @cycle
-    @has_stepped_in = true
-  }
+  if @cycle is some(cycle) { @watch_for_squeak(cycle, steps) }
 
   if @holding_time <= 0.0 and @grip.level == 0.0 { return }
   @holding_time -= steps
@@ -85,10 +79,21 @@ pub inline fn Voicing.advance(edit self, pace: Pace, steps: F64) {
   @grip.advance(pace)
 }
 
+inline fn Voicing.watch_for_squeak(edit self, cycle: F64, steps: F64) {
+  @squeak_time = if @since_swing < squeak_gap_cycles * cycle { @squeak_time + steps } else { 0.0 }
+  if @squeak_time > @patience + patience_cycles * cycle {
+    // Changing the filter with her fingers would click. By now, any earlier grip has faded.
+    if @holding_time <= 0.0 { @note = BandPass(cycle) }
+    @holding_time = holding_cycles * cycle
+    @has_stepped_in = true
+  }
+}
+
 // Begins a step. Takes the wave that the bore returns, and gives the one that reaches the reed.
 pub inline fn Voicing.receive(edit self, from_bore: F64) -> F64 {
   if @grip.level == 0.0 { return from_bore }
-  from_bore + depth * @grip.level * (@note.filter(from_bore) - from_bore)
+  edit note = @note else return from_bore
+  from_bore + depth * @grip.level * (note.filter(from_bore) - from_bore)
 }
 
 // Ends a step, with the pressure at the reed.

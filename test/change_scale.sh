@@ -2,7 +2,7 @@
 # Tests README.md's own code for changing scale.
 . hosts/c/harness.sh
 
-awk '/^## /{ here = /Changing scale/ } /^```/{ code = !code; next } here && code' README.md > "$out/readme.h"
+readme_code "Changing scale" > "$out/readme.h"
 build
 start
 finish

@@ -1,5 +1,5 @@
-// Changes scale by README.md's own code, which test/change_scale.sh copies into readme.h, and checks from
-// the sound that she keeps her volume.
+// Changes scale by README.md's own code, which test/change_scale.sh copies into readme.h, and checks
+// from the sound that she keeps her volume.
 
 #include "studio.h"
 #include "readme.h"

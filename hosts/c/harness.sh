@@ -1,5 +1,5 @@
-# What the scripts in test/ and slow/ share. Each is named for the program in this folder that it
-# runs, and starts in the package's folder.
+# What the scripts in test/ and slow/ share. Each starts in the package's folder, and all but
+# test/readme.sh are named for the program in this folder that they run.
 
 set -eu
 
@@ -8,10 +8,23 @@ out=dist/checks/$program
 mkdir -p "$out"
 parts=
 
-# Builds the library for C, and the script's program.
-build() {
+build_library() {
   stet build --lib c reed.stet -o "$out"
-  cc -O2 -Wall -Wextra -Werror -iquote "$out" "hosts/c/$program.c" "$out/libreed.a" -lm -o "$out/$program"
+}
+
+# Compiles a C file against the library, into the script's program.
+compile() {
+  cc -O2 -Wall -Wextra -Werror -iquote "$out" "$1" "$out/libreed.a" -lm -o "$out/$program"
+}
+
+build() {
+  build_library
+  compile "hosts/c/$program.c"
+}
+
+# Prints the code in the section of README.md whose title begins with these words.
+readme_code() {
+  awk -v title="## $1" '/^## /{ here = index($0, title) == 1 } /^```/{ code = !code; next } here && code' README.md
 }
 
 # Starts the program with these arguments. The parts of a script run side by side.

@@ -1,4 +1,4 @@
-// Plays the built library with a register key, and checks NOTES.md's rules for it from the sound
+// Plays the built library with a register key, and checks the rules for it from the sound
 // alone. listen.c and fingers.c check the rules that both registers share.
 
 #include "clicks.h"

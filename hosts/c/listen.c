@@ -1,4 +1,4 @@
-// Plays the built library as firmware would, and checks NOTES.md's rules from the sound alone.
+// Plays the built library as firmware would, and checks its promises from the sound alone.
 
 #include "clicks.h"
 #include "parts.h"

@@ -1,4 +1,4 @@
-// Plays the built library beside a twin whose volume is never set, and checks NOTES.md's rules for
+// Plays the built library beside a twin whose volume is never set, and checks the rules for
 // the volume from the sound alone.
 
 #include "clicks.h"

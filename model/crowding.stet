@@ -16,7 +16,7 @@ fn Tuner.retry_crowded(edit self, edit instrument: Instrument) {
 
     spec before = self
     spec passed_before = passed
-    was_reached = arrays.map(@verdicts, verdict => verdict is not :unreachable(_))
+    was_reached = @reached_notes()
     @retry_from(edit instrument, note)
 
     // Tuning again can tip a lower note over the limit, and so leave room for the ones above that.
@@ -62,6 +62,14 @@ fn Tuner.has_been_left_room(self, note: NoteIndex) -> Bool {
 
   below = @verdicts[..note].find_last_where(verdict => verdict is :in_tune(_)) else return true
   ideal_length(@scale[below], @rate) - ideal_length(@scale[note], @rate) >= min_spacing
+}
+
+fn Tuner.reached_notes(self) -> [Bool; max_notes] {
+  claim every note in 0..max_notes { result[note] == not @is_given_up(note) }
+
+  var is_reached = [false; max_notes]
+  for note, verdict in @verdicts { is_reached[note] = verdict is not :unreachable(_) }
+  is_reached
 }
 
 // Returns the lowest note that was reached before a retry, and has been given up since.

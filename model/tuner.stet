@@ -2,7 +2,6 @@
 
 part crowding
 
-import arrays
 import ./bore { Layout, Length, NoteCount, NoteIndex, Vent, max_length, max_notes, min_spacing }
 import ./honesty { has_first_reason, is_honest, is_true_report }
 import ./instrument { Instrument, SampleRate, ideal_length, meters }
@@ -158,7 +157,15 @@ pub fn tune(
   tuner.build(edit instrument, :lower)
   tuner.retry_crowded(edit instrument)
   if lower_count < scale.size { tuner.build(edit instrument, :upper) }
-  arrays.map(tuner.verdicts, verdict => verdict.reported())
+  tuner.report()
+}
+
+fn Tuner.report(self) -> [Note; max_notes] {
+  claim every note in 0..max_notes { identical(result[note], @verdicts[note].reported()) }
+
+  var notes = [Note.not_in_scale; max_notes]
+  for note, verdict in @verdicts { notes[note] = verdict.reported() }
+  notes
 }
 
 // Tunes a stage's notes from the start, and builds an instrument for those that aren't given up.

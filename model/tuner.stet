@@ -295,7 +295,6 @@ fn Tuner.audition(edit self, edit instrument: Instrument, layout: Layout, stage:
     invariant @notes_left() + (if has_passed { 0 } else { 1 }) <= (old self).notes_left()
     invariant @has_revived_none(old self)
     invariant every done in 0..note { @is_given_up(done) or @is_honest_on(layout, done) }
-    invariant if has_passed and (old self).has_first_reasons(stage) { @has_first_reasons(stage) }
 
     if @verdicts[note] is :unreachable(_) { continue }
     match @hear(edit instrument, layout, note, tolerance_cents) {

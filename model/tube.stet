@@ -10,7 +10,8 @@ pub type Stretch = F64 where 0.97 <= it <= 1.03
 type Slot = Int where 0 <= it < ring_size
 
 // A voice has 65 tubes, so the two slots that each one keeps share a word.
-type ShortSlot = u16 where it < ring_size
+type FirstSlot = u16 where it < ring_size
+type TapSlot = u16 where it < 2 * ring_size
 
 // The walls smear a pulse over this share of the distance that it has gone, so that they dull every
 // note alike. With less, a slur down a wide leap can stick on the low note's third harmonic.
@@ -31,8 +32,8 @@ inline fn Ring.index(self, slot: Int) -> Slot {
 }
 
 pub type Tube {
-  first_slot: ShortSlot = 0,
-  whole_steps: ShortSlot = 1,
+  first_slot: FirstSlot = 0,
+  newer_slot: TapSlot = 1,  // This is past the first by the whole steps of the delay.
   rest_delay: Delay = 1.0,
   // How much is taken of the waves on each side of the delay.
   newer_share: F64 = 1.0,
@@ -48,7 +49,7 @@ pub fn Tube.unused() -> Tube { Tube {} }
 pub fn Tube.new(near: F64, far: F64, previous: Tube) -> Tube {
   require 0.0 <= near <= 3800.0, 0.0 <= far <= 3800.0, far - near >= 1.01
 
-  first_slot = (previous.first_slot + previous.whole_steps + 2) & (ring_size - 1)
+  first_slot = (previous.newer_slot + 2) & (ring_size - 1)
   var tube = Tube { first_slot }
   tube.span(near, far, 1.0)
   tube
@@ -82,8 +83,9 @@ pub inline fn Tube.damp(edit self, damping: F64) {
 }
 
 inline fn Tube.tap(edit self, delay: F64, gain: F64) {
-  @whole_steps = u16(delay.to_int_clamped(1, ring_size - 1))
-  @older_share = gain * (delay - F64(@whole_steps))
+  whole_steps = delay.to_int_clamped(1, ring_size - 1)
+  @newer_slot = u16(@first_slot + whole_steps)
+  @older_share = gain * (delay - F64(whole_steps))
   @newer_share = gain - @older_share
 }
 
@@ -94,8 +96,8 @@ pub inline fn Tube.send<size>(self, edit ring: Ring<size>, wave: F64) {
 
 // Returns the wave that arrives at the tube's near end in this step.
 pub inline fn Tube.receive<size>(edit self, ring: Ring<size>) -> F64 {
-  newer = ring.waves[ring.index(@first_slot + @whole_steps)]
-  older = ring.waves[ring.index(@first_slot + @whole_steps + 1)]
+  newer = ring.waves[ring.index(@newer_slot)]
+  older = ring.waves[ring.index(@newer_slot + 1)]
 
   // Unlike a higher order, a straight line between two waves never overshoots them.
   wave = @newer_share * newer + @older_share * older

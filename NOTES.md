@@ -1,7 +1,7 @@
 # Notes
 
 ## Open questions
-None.
+Should a note that's right at the limit of crowding get another try when a note further down is lost? At 96,000, the scale 1063.285, 1089.438, 1116.091, 1145.016, 1174.604, 1206.771 loses notes 2 and 4 as too close, but note 4 is reached if note 2 is left out. It has only 0.6% more room than the limit, so the line on that under "Setup" allows it. But rule 3 read strictly doesn't, and nor does `check_crowded_scales` in hosts/c/reach.c when it draws such a scale. Setup is as it was, since a retry would change reports.
 
 ## Rules that must always hold
 1. However wild the readings of any sensor, I never get a blast in my headphones.

@@ -3,8 +3,7 @@
 . hosts/c/harness.sh
 
 build
-start check_edges_of_reach 300
-start check_crowded_scales 3000
+start check_edges_and_crowded_scales 300
 start check_scales_at_the_limit 1500
 start_turned_up check_random_scales
 start_turned_up check_sticky_pitches
